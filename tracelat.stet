@@ -1,0 +1,3 @@
+// Decodes a binary trace of storage commands, and bins their latencies by group.
+
+pub module
