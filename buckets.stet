@@ -1,0 +1,86 @@
+// Divides all latencies, from 0 to 2^64 - 1 ticks, into log-linear buckets.
+//
+// With a precision of p, each latency below 2^(p + 1) has a bucket to itself. From there on, each
+// range from one power of two to the next is cut into 2^p buckets of equal width.
+
+// How many bits after a latency's highest one decide its bucket. Each one halves the buckets' width
+// and doubles a histogram's memory, which at 16 can reach 26 MB.
+pub type Precision = Int where 0 <= it <= 16
+
+// Both edges are inside the bucket, since the last one ends at the largest u64.
+pub data Bounds { low: u64, high: u64 }
+
+pub fn Bounds.contains(self, latency: u64) -> Bool {
+  claim result == (@low <= latency and latency <= @high)
+
+  @low <= latency <= @high
+}
+
+pub fn bucket_count(precision: Precision) -> Size { (65 - precision) << precision }
+
+// Returns the position of a latency's bucket, counting from the lowest.
+pub fn index_of(latency: u64, precision: Precision) -> Size {
+  claim result < bucket_count(precision)
+  claim bounds_of(result, precision).contains(latency)
+
+  dropped_bits = (latency >> (precision + 1)).bit_width()
+  kept = Int(latency >> dropped_bits)
+  prove kept < 2 << precision and (dropped_bits == 0 or kept >= 1 << precision)
+  prove dropped_bits + precision <= 63
+  prove kept << dropped_bits <= latency < (kept << dropped_bits) + (1 << dropped_bits)
+  proof bounds_from_parts(kept, dropped_bits, precision)
+  (dropped_bits << precision) + kept
+}
+
+pub fn bounds_of(index: Size, precision: Precision) -> Bounds {
+  require index < bucket_count(precision)
+
+  // A bucket is never wider than 1/2^precision of the latencies in it.
+  claim result.low <= result.high and result.high - result.low <= result.low >> precision
+
+  dropped_bits = max((index >> precision) - 1, 0)
+  low = u64(index - (dropped_bits << precision)) << dropped_bits
+  Bounds { low, high: low + ((u64(1) << dropped_bits) - 1) }
+}
+
+// No bucket contains a latency except the one that it's counted in.
+pub proof fn only_one_bucket(latency: u64, index: Size, precision: Precision) {
+  require index < bucket_count(precision)
+
+  claim bounds_of(index, precision).contains(latency) == (index == index_of(latency, precision))
+
+  home = index_of(latency, precision)
+  if index < home { buckets_rise(index, home, precision) }
+  if home < index { buckets_rise(home, index, precision) }
+}
+
+// Each bucket starts just after the one before it ends.
+pub proof fn buckets_adjoin(index: Size, precision: Precision) {
+  require index + 1 < bucket_count(precision)
+
+  claim bounds_of(index + 1, precision).low == bounds_of(index, precision).high + 1
+}
+
+proof fn buckets_rise(lower: Size, upper: Size, precision: Precision) {
+  require lower < upper < bucket_count(precision)
+  decreases upper
+
+  claim bounds_of(lower, precision).high < bounds_of(upper, precision).low
+
+  buckets_adjoin(upper - 1, precision)
+  if lower < upper - 1 { buckets_rise(lower, upper - 1, precision) }
+}
+
+// bounds_of takes an index apart into the two numbers that index_of made it from.
+proof fn bounds_from_parts(kept: Size, dropped_bits: Size, precision: Precision) {
+  require dropped_bits + precision <= 63
+  require kept < 2 << precision, dropped_bits == 0 or kept >= 1 << precision
+
+  spec index = (dropped_bits << precision) + kept
+
+  claim index < bucket_count(precision)
+  claim bounds_of(index, precision).low == kept << dropped_bits
+  claim bounds_of(index, precision).high == (kept << dropped_bits) + (1 << dropped_bits) - 1
+
+  prove max((index >> precision) - 1, 0) == dropped_bits by { cases precision }
+}
