@@ -1,0 +1,104 @@
+// Counts latencies by bucket, and finds their percentiles.
+
+import ./buckets { Precision, bounds_of, bucket_count, index_of }
+
+// No bucket is wider than 1/128 of the latencies in it.
+pub const default_precision: Precision = 7
+
+// This is a decimal and not a float, so that 99.9% of 1,000 latencies is exactly 999 of them.
+pub type Percent = Decimal(6) where 0 <= it <= 100
+
+const units_in_whole = 100_000_000
+
+// How many latencies were from low to high ticks, including both.
+pub data Bucket { low: u64, high: u64, count: Size }
+
+// counts stops at the highest bucket that's in use.
+pub type Histogram {
+  pub readonly precision: Precision,
+  pub readonly total: Size,
+  counts: List<Size>,
+}
+  claim @counts.size <= bucket_count(@precision)
+  claim @total == @counts.sum()
+
+Histogram is Equal
+
+pub fn Histogram.new(precision: Precision = default_precision) -> Histogram {
+  claim result.total == 0 and result.precision == precision
+
+  Histogram { precision, total: 0, counts: [] }
+}
+
+pub fn Histogram.add(edit self, latency: u64) {
+  claim @total == old @total + 1 and @precision == old @precision
+
+  // A bucket gains one if its bounds contain the latency, and otherwise stays as it was.
+  claim every other in 0..bucket_count(@precision) {
+    @count_at(other)
+      == (old self).count_at(other) + Int(bounds_of(other, @precision).contains(latency))
+  } by {
+    buckets.only_one_bucket(latency, other, @precision)
+  }
+
+  index = index_of(latency, @precision)
+  if index >= @counts.size { @counts.grow_to(index + 1, 0) }
+  @counts[index] += 1
+  @total += 1
+}
+
+// Returns the buckets that aren't empty, lowest first.
+pub fn Histogram.buckets(self) -> List<Bucket> {
+  claim result.sum(bucket => bucket.count) == @total
+
+  var used = List<Bucket>()
+  for index, count in @counts {
+    invariant used.sum(bucket => bucket.count) == @counts[..index].sum()
+
+    if count > 0 { used.push(@bucket_at(index)) }
+  }
+
+  used
+}
+
+// Returns the bucket of the smallest latency that at least this percent of them don't exceed, which
+// is the nearest-rank method. It returns none if the histogram is empty.
+pub fn Histogram.percentile(self, percent: Percent) -> Bucket? {
+  claim (result is none) == (@total == 0)
+  claim if result is some(bucket) {
+    any index in 0..@counts.size {
+      bucket == @bucket_at(index) and @is_percentile(index, percent)
+    }
+  }
+
+  rank = max(@total.mul_div(percent.units, units_in_whole, :ceiling) else never, 1)
+  var seen = 0
+  for index, count in @counts {
+    invariant seen == @counts[..index].sum() and seen < rank
+
+    seen += count
+    if seen >= rank { return @bucket_at(index) }
+  }
+
+  none
+}
+
+fn Histogram.bucket_at(self, index: Size) -> Bucket {
+  require index < @counts.size
+
+  bounds = bounds_of(index, @precision)
+  Bucket { low: bounds.low, high: bounds.high, count: @counts[index] }
+}
+
+pub spec fn Histogram.count_at(self, index: Int) -> Int { @counts.get(index) else 0 }
+
+// The bucket is in use, and is the first such one to bring the running count up to the percent.
+spec fn Histogram.is_percentile(self, index: Int, percent: Percent) -> Bool {
+  require 0 <= index < @counts.size
+
+  below = @counts[..index].sum()
+  wanted = @total * percent.units
+  @counts[index] > 0
+    and (below + @counts[index]) * 100_000_000 >= wanted
+    and (below == 0 or below * 100_000_000 < wanted)
+}

@@ -1,0 +1,65 @@
+fn histogram_of(latencies: [u64], precision: Precision = default_precision) -> Histogram {
+  var histogram = Histogram(precision)
+  for latency in latencies { histogram.add(latency) }
+  histogram
+}
+
+test "latencies are counted in buckets with exact edges" {
+  expect histogram_of([1000, 3, 17, 19, 16, 20], precision: 2).buckets() == [
+    Bucket { low: 3, high: 3, count: 1 },
+    Bucket { low: 16, high: 19, count: 3 },
+    Bucket { low: 20, high: 23, count: 1 },
+    Bucket { low: 896, high: 1023, count: 1 },
+  ]
+}
+
+test "an empty histogram has no buckets and no percentiles" {
+  expect Histogram().buckets() == [] and Histogram().percentile(50) is none
+}
+
+test "a percentile's rank is exact" {
+  histogram = histogram_of(List.filled_by(1000, n => u64(n + 1)), precision: 10)
+  expect histogram.percentile(0)?.low == 1
+  expect histogram.percentile(50)?.low == 500
+  expect histogram.percentile(99.9)?.low == 999
+  expect histogram.percentile(99.900001)?.low == 1000
+  expect histogram.percentile(100)?.low == 1000
+}
+
+test "the smallest and largest latencies fit at any precision" {
+  histogram = histogram_of([u64.max_value(), 0], each(0, 7, 16))
+  expect histogram.percentile(50)?.high == 0
+  expect histogram.percentile(100)?.high == u64.max_value()
+}
+
+// Finer histograms of 64-bit latencies take megabytes each, and the test above has one.
+type Coarse = Precision where it <= 7
+
+test "each bucket counts the latencies between its edges" (latencies: [u64], precision: Coarse) {
+  used = histogram_of(latencies, precision).buckets()
+  for latency in latencies {
+    expect used.count(bucket => bucket.low <= latency <= bucket.high) == 1
+  }
+
+  for bucket in used {
+    expect bucket.count == latencies.count(latency => bucket.low <= latency <= bucket.high)
+  }
+}
+
+type Permille = Int where 0 <= it <= 1000
+
+test "a percentile's bucket holds what sorting finds" (
+  latencies: [u64],
+  precision: Coarse,
+  permille: Permille,
+) {
+  found = histogram_of(latencies, precision).percentile(Percent.units(permille * 100_000))
+  for position, latency in latencies.sorted() {
+    if (position + 1) * 1000 >= permille * latencies.size {
+      expect found is some(bucket) and bucket.low <= latency <= bucket.high
+      return
+    }
+  }
+
+  expect found is none
+}
