@@ -1,0 +1,163 @@
+// Decodes one record's bytes against a shape, which is a type whose fields each have a width.
+
+pub module
+
+import arrays
+import type_parts { Array, Refused }
+
+// A type that can be read from a fixed number of bytes. A record is one if all its fields are. They
+// come in the order that they're declared, with no padding, and numbers are little-endian.
+pub trait Shape: Owned builds {
+  // A field's width in bytes, where that's less than its type's, as in `submit as 6`.
+  note Int
+
+  const width: Int
+  const min_width: Int = Self.width
+
+  // Returns none if the bytes hold a value that the type doesn't allow.
+  load(bytes: [u8]) -> Self? uses nothing
+    require Self.min_width <= bytes.size <= Self.width
+
+  else "A trace's fields can be integers, arrays of them, or records of those."
+}
+
+// Why a record couldn't be read.
+pub type Problem =
+  // The record ends before the shape does.
+  | too_short(length: Int, needed: Int)
+  // It breaks a `where` on the shape or on one of its fields.
+  | invalid_value
+
+Problem is Shown {
+  fn text(self) -> Text {
+    match self {
+      :too_short(length, needed) =>
+        "has {length.with_noun("byte", "bytes")}, but the shape needs {needed}"
+      :invalid_value => "has a value that the shape doesn't allow"
+    }
+  }
+}
+
+// Decodes a record, without its length prefix. Whatever follows the shape's fields is skipped.
+pub fn decode_record<R: Shape>(bytes: [u8]) -> R fails Problem {
+  if bytes.size < R.width { fail :too_short(bytes.size, R.width) }
+  R.load(bytes[..R.width]) else fail :invalid_value
+}
+
+every record of Shape is Shape {
+  width = record_width<Self>()
+
+  fn load(bytes: [u8]) -> Self? {
+    var end = 0
+    (Self {
+      for part<F> => {
+        start = end
+        end += part.note else F.width
+        try F.load(bytes[start..end])
+      }
+    }) catch _ {
+      none
+    }
+  }
+}
+
+// This runs as the user's program is built, so a width that can't work stops the build.
+fn record_width<R: record of Shape>() -> Int fails Refused {
+  var total = 0
+  for part<F> in R {
+    width = part.note else F.width
+    if not F.min_width <= width <= F.width {
+      allowed = if F.min_width == F.width { "{F.width}" } else { "{F.min_width} to {F.width}" }
+      message = "The width of {part.name} is given as {width}, but its type takes {allowed} bytes."
+      fail Refused { message, at: part.place }
+    }
+
+    total += width
+  }
+
+  total
+}
+
+// A refined or distinct type is stored as the type beneath it.
+every wrapper of Shape is Shape {
+  width = inner_widths<Self>().1
+  min_width = inner_widths<Self>().0
+
+  fn load(bytes: [u8]) -> Self? {
+    (Self { for _<F> => try F.load(bytes) }) catch _ { none }
+  }
+}
+
+fn inner_widths<W: wrapper of Shape>() -> (Int, Int) {
+  var widths = (0, 0)
+  for _<F> in W { widths = (F.min_width, F.width) }
+  widths
+}
+
+Array<T: Shape + Copy, n> is Shape {
+  width = n * T.width
+
+  fn load(bytes: [u8]) -> [T; n]? {
+    items: [T; n] = arrays.filled_by(i => {
+      T.load(bytes[i * T.width..(i + 1) * T.width]) else fail Problem.invalid_value
+    }) catch _ {
+      return none
+    }
+
+    items
+  }
+}
+
+u8 is Shape {
+  width = 1
+  fn load(bytes: [u8]) -> u8? { bytes[0] }
+}
+
+u16 is Shape {
+  width = 2
+  min_width = 1
+  fn load(bytes: [u8]) -> u16? { u16(bytes.load_le64_padded()) }
+}
+
+u32 is Shape {
+  width = 4
+  min_width = 1
+  fn load(bytes: [u8]) -> u32? { u32(bytes.load_le64_padded()) }
+}
+
+u64 is Shape {
+  width = 8
+  min_width = 1
+  fn load(bytes: [u8]) -> u64? { bytes.load_le64_padded() }
+}
+
+i8 is Shape {
+  width = 1
+  fn load(bytes: [u8]) -> i8? { i8(load_signed(bytes)) }
+}
+
+i16 is Shape {
+  width = 2
+  min_width = 1
+  fn load(bytes: [u8]) -> i16? { i16(load_signed(bytes)) }
+}
+
+i32 is Shape {
+  width = 4
+  min_width = 1
+  fn load(bytes: [u8]) -> i32? { i32(load_signed(bytes)) }
+}
+
+Int is Shape {
+  width = 8
+  min_width = 1
+  fn load(bytes: [u8]) -> Int? { load_signed(bytes) }
+}
+
+// Reads two's complement, with the sign in the top bit of the last byte.
+fn load_signed(bytes: [u8]) -> Int {
+  require 1 <= bytes.size <= 8
+
+  spare_bits = 64 - 8 * bytes.size
+  Int.wrap(bytes.load_le64_padded() <<% spare_bits) >> spare_bits
+}
