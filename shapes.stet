@@ -40,8 +40,23 @@ Problem is Shown {
 
 // Decodes a record, without its length prefix. Whatever follows the shape's fields is skipped.
 pub fn decode_record<R: Shape>(bytes: [u8]) -> R fails Problem {
+  claim (fails :too_short(_, _)) == (bytes.size < R.width)
+
   if bytes.size < R.width { fail :too_short(bytes.size, R.width) }
   R.load(bytes[..R.width]) else fail :invalid_value
+}
+
+// Appending fields to a record that holds the whole shape changes neither what it decodes to nor
+// whether it's refused.
+pub proof fn appended_fields_are_skipped<R: Shape>(original: [u8], extended: [u8]) {
+  require original.size >= R.width, extended.starts_with(original)
+
+  claim identical(
+    some(decode_record<R>(extended)) catch _ { none },
+    some(decode_record<R>(original)) catch _ { none },
+  )
+
+  prove extended[..R.width] == original[..R.width]
 }
 
 every record of Shape is Shape {

@@ -1,0 +1,39 @@
+// This file is only here for its proofs. Generic code is proved for the types that it's given, so
+// these are shapes to give it.
+
+import ./shapes { Shape, decode_record }
+
+pub data Command { opcode: u8, queue: u16, submit: u64, complete: u64 }
+
+Command is Shape { submit as 6, complete as 6 }
+
+type Depth = u16 where it < 1024
+
+// This has each other kind of field.
+pub data Detailed { command: Command, depth: Depth, drift: Int, reserved: [u8; 2] }
+
+Detailed is Shape { drift as 3 }
+
+pub proof fn commands_skip_appended_fields(original: [u8], extended: [u8]) {
+  require original.size >= 15, extended.starts_with(original)
+
+  claim decode_record<Command>(extended) == decode_record<Command>(original)
+  claim if original.size >= 22 and decode_record<Detailed>(original) returns detailed {
+    decode_record<Detailed>(extended) == detailed
+  }
+
+  shapes.appended_fields_are_skipped<Command>(original, extended)
+  if original.size >= 22 {
+    shapes.appended_fields_are_skipped<Detailed>(original, extended)
+  }
+}
+
+pub proof fn each_field_is_its_own_bytes(bytes: [u8]) {
+  require bytes.size >= 15
+
+  claim decode_record<Command>(bytes) returns command
+    and command.opcode == bytes[0]
+    and command.queue == little_endian(bytes[1..3])
+    and command.submit == little_endian(bytes[3..9])
+    and command.complete == little_endian(bytes[9..15])
+}
