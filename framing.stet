@@ -1,0 +1,77 @@
+// Reads a trace's header, and finds where each record after it ends. README.md has the layout.
+
+pub const header_size = 8
+
+const magic = "CTRC"
+
+type RecordSize = u16 where it > 0
+
+// In version 1, the header gives one size for all records. In later ones, each has a length prefix.
+pub type Framing = fixed(RecordSize) | prefixed
+
+// Without a header, there's no telling where any record starts.
+pub type BadHeader = cut_off | not_a_trace | version_zero | record_size_zero
+
+BadHeader is Shown {
+  fn text(self) -> LogLine {
+    match self {
+      :cut_off => "the trace ends inside its header"
+      :not_a_trace => "this isn't a command trace, since it doesn't start with CTRC"
+      :version_zero => "the trace's version is 0, but versions start at 1"
+      :record_size_zero => "the trace's header says that its records have no bytes"
+    }
+  }
+}
+
+pub fn read_header(trace: [u8]) -> Framing fails BadHeader {
+  // However new a trace's version is, it's accepted.
+  claim if trace.size >= 8 and trace.starts_with("CTRC") and little_endian(trace[4..6]) >= 2 {
+    succeeds and result == :prefixed
+  }
+
+  if trace.size < header_size { fail :cut_off }
+  if not trace.starts_with(magic) { fail :not_a_trace }
+  match trace.load_le16(4) {
+    0 => fail :version_zero
+    1 => :fixed(RecordSize.of(trace.load_le16(6)) else fail :record_size_zero)
+    else => :prefixed
+  }
+}
+
+// Where a record's own bytes are. They come after its prefix, if it has one.
+pub data Extent { start: Size, end: Size }
+
+// Finds the record that these bytes start with, or returns none if they don't hold all of it.
+pub fn Framing.first_record(self, bytes: [u8]) -> Extent? {
+  claim (result is not none) == @has_record(bytes)
+  claim if result is some(extent) {
+    extent.start == @prefix_size() and extent.end == @stored_size(bytes)
+  }
+
+  extent = match self {
+    :fixed(size) => Extent { start: 0, end: size }
+    :prefixed => Extent { start: 2, end: 2 + Int(try bytes.le16(0)) }
+  }
+
+  if extent.end <= bytes.size { extent } else { none }
+}
+
+// Claims describe the format in these terms.
+
+pub spec fn Framing.prefix_size(self) -> Int {
+  if self is :prefixed { 2 } else { 0 }
+}
+
+// The first record's declared length, plus its prefix.
+pub spec fn Framing.stored_size(self, bytes: [u8]) -> Int {
+  require bytes.size >= @prefix_size()
+
+  match self {
+    :fixed(size) => size
+    :prefixed => 2 + bytes[0] + 256 * bytes[1]
+  }
+}
+
+pub spec fn Framing.has_record(self, bytes: [u8]) -> Bool {
+  bytes.size >= @prefix_size() and bytes.size >= @stored_size(bytes)
+}
