@@ -1,9 +1,8 @@
 // Decodes one record's bytes against a shape, which is a type whose fields each have a width.
 
-pub module
-
 import arrays
 import type_parts { Array, Refused }
+import ./problems { Problem }
 
 // A type that can be read from a fixed number of bytes. A record is one if all its fields are. They
 // come in the order that they're declared, with no padding, and numbers are little-endian.
@@ -11,31 +10,14 @@ pub trait Shape: Owned builds {
   // A field's width in bytes, where that's less than its type's, as in `submit as 6`.
   note Int
 
-  const width: Int
-  const min_width: Int = Self.width
+  const width: Size
+  const min_width: Size = Self.width
 
   // Returns none if the bytes hold a value that the type doesn't allow.
   load(bytes: [u8]) -> Self? uses nothing
-    require Self.min_width <= bytes.size <= Self.width
+    require bytes.size == Self.width or Self.min_width <= bytes.size < Self.width
 
   else "A trace's fields can be integers, arrays of them, or records of those."
-}
-
-// Why a record couldn't be read.
-pub type Problem =
-  // The record ends before the shape does.
-  | too_short(length: Int, needed: Int)
-  // It breaks a `where` on the shape or on one of its fields.
-  | invalid_value
-
-Problem is Shown {
-  fn text(self) -> Text {
-    match self {
-      :too_short(length, needed) =>
-        "has {length.with_noun("byte", "bytes")}, but the shape needs {needed}"
-      :invalid_value => "has a value that the shape doesn't allow"
-    }
-  }
 }
 
 // Decodes a record, without its length prefix. Whatever follows the shape's fields is skipped.
@@ -77,7 +59,7 @@ every record of Shape is Shape {
 }
 
 // This runs as the user's program is built, so a width that can't work stops the build.
-fn record_width<R: record of Shape>() -> Int fails Refused {
+fn record_width<R: record of Shape>() -> Size fails Refused {
   var total = 0
   for part<F> in R {
     width = part.note else F.width
@@ -103,8 +85,8 @@ every wrapper of Shape is Shape {
   }
 }
 
-fn inner_widths<W: wrapper of Shape>() -> (Int, Int) {
-  var widths = (0, 0)
+fn inner_widths<W: wrapper of Shape>() -> (Size, Size) {
+  var widths: (Size, Size) = (0, 0)
   for _<F> in W { widths = (F.min_width, F.width) }
   widths
 }

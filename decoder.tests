@@ -1,0 +1,78 @@
+import ./samples { Command, fixed_trace, prefixed_trace }
+
+const read = Command { opcode: 2, submit: 100, complete: 350 }
+const write = Command { opcode: 1, submit: 400, complete: 900 }
+
+fn entries_of(trace: [u8], chunk_size: Int = 1 << 20) -> List<Entry<Command>> {
+  var decoder = Decoder<Command>(), entries = List<Entry<Command>>()
+  for chunk in trace.chunks(chunk_size) {
+    decoder.push(chunk)
+    while decoder.next() is some(entry) { entries.push(entry) }
+  }
+
+  decoder.end()
+  while decoder.next() is some(entry) { entries.push(entry) }
+  entries
+}
+
+fn outcomes_of(trace: [u8]) -> List<Outcome<Command>> {
+  entries_of(trace).map(entry => entry.outcome)
+}
+
+test "each record comes with its position, wherever the chunks are cut" {
+  trace = prefixed_trace([read.bytes(), [], write.bytes() + [9, 9]]) + [5, 0, 1]
+  expect entries_of(trace, chunk_size: each(1..=30)) == [
+    Entry { index: 0, offset: 8, outcome: :decoded(read) },
+    Entry { index: 1, offset: 15, outcome: :unreadable(:too_short(0, 5)) },
+    Entry { index: 2, offset: 17, outcome: :decoded(write) },
+    Entry { index: 3, offset: 26, outcome: :unreadable(:cut_off) },
+  ]
+}
+
+test "a short record doesn't borrow bytes from the next" {
+  expect outcomes_of(prefixed_trace([copy read.bytes()[..4], write.bytes()]))
+    == [:unreadable(:too_short(4, 5)), :decoded(write)]
+}
+
+test "old and new versions give the same commands" (commands: [Command], extra: [u8; 3], kept: u8) {
+  expected = commands.map(command => Outcome.decoded(command))
+  extended = commands.map(command => concat([command.bytes(), extra]))
+  ragged = commands.map(command => concat([command.bytes(), extra[..(command.opcode ^ kept) % 4]]))
+  expect outcomes_of(fixed_trace(5, commands.map(command => command.bytes()))) == expected
+  expect outcomes_of(fixed_trace(8, extended)) == expected
+  expect outcomes_of(prefixed_trace(extended)) == expected
+  expect outcomes_of(prefixed_trace(ragged, version: 65_535)) == expected
+}
+
+test "a record that the trace cuts off is reported, even if its known fields are there" {
+  records = [read.bytes() + [9], write.bytes() + [9]]
+  trace = if each(true, false) { fixed_trace(6, records) } else { prefixed_trace(records) }
+  expect outcomes_of(trace[..trace.size - each(1..=5)]) == [:decoded(read), :unreadable(:cut_off)]
+}
+
+test "half a length prefix is reported" {
+  expect outcomes_of(prefixed_trace([]) + [5]) == [:unreadable(:cut_off)]
+}
+
+test "a trace can have no records, but needs a header" {
+  expect entries_of(prefixed_trace([])) == []
+  expect entries_of(prefixed_trace([])[..each(0..8)]) fails :cut_off
+  expect entries_of("some other file") fails :not_a_trace
+}
+
+test "a decoder that refused its header keeps refusing" {
+  var decoder = Decoder<Command>()
+  expect decoder.push("some other file") fails :not_a_trace
+  expect decoder.push(prefixed_trace([read.bytes()])) fails :not_a_trace
+  expect decoder.end() fails :not_a_trace
+  expect decoder.next() is none
+}
+
+test "a decoder keeps only the bytes that it hasn't decoded" {
+  var decoder = Decoder<Command>()
+  decoder.push(fixed_trace(5, []))
+  for _ in 0..100 {
+    decoder.push(read.bytes())
+    expect decoder.next()?.outcome == :decoded(read) and decoder.buffer.size == 5
+  }
+}

@@ -1,0 +1,18 @@
+// Why a record couldn't be read. The records after it still can be.
+pub type Problem =
+  // The record ends before the shape does.
+  | too_short(length: Int, needed: Int)
+  // It breaks a `where` on the shape or on one of its fields.
+  | invalid_value
+  // The trace ends partway through it.
+  | cut_off
+
+Problem is Shown {
+  fn text(self) -> Text {
+    match self {
+      :too_short(length, needed) => "a length of {length}, where the shape needs {needed}"
+      :invalid_value => "a value that the shape doesn't allow"
+      :cut_off => "cut off by the end of the trace"
+    }
+  }
+}
