@@ -6,6 +6,9 @@ pub type Problem =
   | invalid_value
   // The trace ends partway through it.
   | cut_off
+  // It decoded, but the user's function gave it no latency, as when it completes before it's
+  // submitted.
+  | no_latency
 
 Problem is Shown {
   fn text(self) -> Text {
@@ -13,6 +16,7 @@ Problem is Shown {
       :too_short(length, needed) => "a length of {length}, where the shape needs {needed}"
       :invalid_value => "a value that the shape doesn't allow"
       :cut_off => "cut off by the end of the trace"
+      :no_latency => "no latency"
     }
   }
 }

@@ -1,0 +1,82 @@
+// Keeps each group's histogram, and the records that couldn't be read.
+
+import ./buckets { Precision }
+import ./decoder { Entry }
+import ./histogram { Histogram }
+import ./problems { Problem }
+import ./shapes { Shape }
+
+// A run of count records in a row that have the same problem. index and offset are the first one's.
+// A trace that's read against the wrong shape can have billions, which a list of each wouldn't
+// hold.
+pub data Unreadable { index: Size, offset: Size, count: Size, problem: Problem }
+
+pub type Report<G: Key + Owned + Copy> {
+  pub readonly precision: Precision,
+  // This includes the records that couldn't be read.
+  pub readonly record_count: Size,
+  // In the order that they first appear in the trace.
+  pub readonly groups: Map<G, Histogram>,
+  pub readonly unreadable: List<Unreadable>,
+}
+  // Each record is counted once, in a group or as unreadable.
+  claim @record_count
+    == @groups.values().sum(group => group.total) + @unreadable.sum(run => run.count)
+
+Report is Equal
+
+pub fn new_report<G: Key + Owned + Copy>(precision: Precision) -> Report<G> {
+  claim result.record_count == 0 and result.groups.is_empty()
+
+  Report { precision, record_count: 0, groups: Map(), unreadable: [] }
+}
+
+// Counts the trace's next record. This isn't a method, so that users can't call it.
+pub fn count_entry<R: Shape, G: Key + Owned + Copy>(
+  edit report: Report<G>,
+  entry: Entry<R>,
+  group_of: readonly fn(R) -> G,
+  latency_of: readonly fn(R) -> u64?,
+) {
+  claim report.record_count == old report.record_count + 1
+
+  // A record adds one to its own group, and to no other.
+  claim every group: G {
+    report.count_in(group)
+      == (old report).count_in(group) + Int(
+        entry.outcome is :decoded(record)
+          and latency_of(record) is not none
+          and group_of(record) == group
+      )
+  }
+
+  match entry.outcome {
+    :decoded(record) => match latency_of(record) {
+      some(latency) => report.add_latency(group_of(record), latency)
+      none => report.add_unreadable(entry.index, entry.offset, :no_latency)
+    }
+    :unreadable(problem) => report.add_unreadable(entry.index, entry.offset, problem)
+  }
+}
+
+fn Report.add_latency(edit self, take group: G, latency: u64) {
+  @groups.get_or_insert(group, Histogram(@precision)).add(latency)
+  @record_count += 1
+}
+
+fn Report.add_unreadable(edit self, index: Size, offset: Size, problem: Problem) {
+  if edit @unreadable.last() is some(run)
+      and run.problem == problem
+      and run.index + run.count == index {
+    run.count += 1
+  } else {
+    @unreadable.push(Unreadable { index, offset, count: 1, problem })
+  }
+
+  @record_count += 1
+}
+
+// Returns how many records were decoded into a group.
+pub fn Report.count_in(self, group: G) -> Size { @groups.get(group)?.total else 0 }
+
+pub fn Report.unreadable_count(self) -> Int { @unreadable.sum(run => run.count) }
