@@ -1,3 +1,77 @@
 // Decodes a binary trace of storage commands, and bins their latencies by group.
 
 pub module
+
+import ./buckets
+import ./decoder
+import ./framing
+import ./histogram { default_precision }
+import ./problems
+import ./reports { count_entry, new_report }
+import ./shapes
+
+pub trait Shape = shapes.Shape
+
+pub type BadHeader = framing.BadHeader
+pub type Problem = problems.Problem
+pub type Decoder<R: Shape> = decoder.Decoder<R>
+pub type Entry<R: Shape> = decoder.Entry<R>
+pub type Outcome<R: Shape> = decoder.Outcome<R>
+
+pub type Report<G: Key + Owned + Copy> = reports.Report<G>
+pub type Unreadable = reports.Unreadable
+pub type Histogram = histogram.Histogram
+pub type Bucket = histogram.Bucket
+pub type Percent = histogram.Percent
+pub type Precision = buckets.Precision
+
+// A decoder copies what it's pushed, so a whole trace goes through it in pieces that fit in a
+// cache.
+const piece_size = 1 << 16
+
+// Decodes a trace against the shape R, and bins each record's latency in its group's histogram. A
+// record that latency_of gives none for is reported as unreadable.
+pub fn analyze<R: Shape, G: Key + Owned + Copy>(
+  trace: [u8],
+  group_of: readonly fn(R) -> G,
+  latency_of: readonly fn(R) -> u64?,
+  precision: Precision = default_precision,
+) -> Report<G> fails BadHeader {
+  var reader = Decoder<R>(), report = new_report<G>(precision)
+  for piece in trace.chunks(piece_size) {
+    reader.push(piece)
+    count_ready(edit reader, edit report, group_of, latency_of)
+  }
+
+  reader.end()
+  count_ready(edit reader, edit report, group_of, latency_of)
+  report
+}
+
+// Does what analyze does, for a trace that needn't fit in memory. It calls next_chunk for more of
+// the trace until that returns none.
+pub fn analyze_chunks<R: Shape, G: Key + Owned + Copy, E>(
+  next_chunk: fn() -> List<u8>? fails E,
+  group_of: readonly fn(R) -> G,
+  latency_of: readonly fn(R) -> u64?,
+  precision: Precision = default_precision,
+) -> Report<G> fails BadHeader | E {
+  var reader = Decoder<R>(), report = new_report<G>(precision)
+  while next_chunk() is some(chunk) {
+    reader.push(chunk)
+    count_ready(edit reader, edit report, group_of, latency_of)
+  }
+
+  reader.end()
+  count_ready(edit reader, edit report, group_of, latency_of)
+  report
+}
+
+fn count_ready<R: Shape, G: Key + Owned + Copy>(
+  edit reader: Decoder<R>,
+  edit report: Report<G>,
+  group_of: readonly fn(R) -> G,
+  latency_of: readonly fn(R) -> u64?,
+) {
+  while reader.next() is some(entry) { count_entry(edit report, entry, group_of, latency_of) }
+}

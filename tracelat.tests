@@ -1,0 +1,129 @@
+import ./samples { Command, fixed_trace, prefixed_trace }
+
+type Kind = read | write | flush
+
+fn kind_of(command: Command) -> Kind { Kind.all[command.opcode % 3] }
+
+fn latency_of(command: Command) -> u64? { u64.of(Int(command.complete) - command.submit) }
+
+fn command(kind: Kind, submit: u16, complete: u16) -> List<u8> {
+  Command { opcode: u8(Int(kind)), submit, complete }.bytes()
+}
+
+fn analyze_in_chunks(trace: [u8], chunk_size: Int) -> Report<Kind> {
+  var rest = trace.chunks(chunk_size)
+  analyze_chunks(() => rest.next().map(chunk => copy chunk), kind_of, latency_of)
+}
+
+test "a trace becomes a histogram for each group, and a list of what couldn't be read" {
+  trace = prefixed_trace([
+    command(:read, 10, 30),
+    command(:write, 20, 1021) + [7, 7, 7],
+    [0, 1],
+    command(:flush, 50, 49),
+    command(:read, 60, 60),
+  ]) + [5, 0, 0]
+
+  report = analyze(trace, kind_of, latency_of)
+  expect report.groups.keys() == [:read, :write]
+  expect report.groups[:read].buckets().map(bucket => bucket.low) == [0, 20]
+  expect report.groups[:write].percentile(99) == Bucket { low: 1000, high: 1003, count: 1 }
+  expect report.unreadable == [
+    Unreadable { index: 2, offset: 25, count: 1, problem: :too_short(2, 5) },
+    Unreadable { index: 3, offset: 29, count: 1, problem: :no_latency },
+    Unreadable { index: 5, offset: 43, count: 1, problem: :cut_off },
+  ]
+}
+
+test "the caller chooses the precision" {
+  report = analyze(fixed_trace(5, [command(:read, 0, 1000)]), kind_of, latency_of, precision: 0)
+  expect report.groups[:read].buckets() == [Bucket { low: 512, high: 1023, count: 1 }]
+}
+
+test "a tick counter that wraps can be measured across the wrap" {
+  trace = fixed_trace(5, [command(:read, 65_530, 4)])
+  report = analyze(trace, kind_of, (c: Command) => u64(c.complete -% c.submit))
+  expect report.groups[:read].percentile(50)?.low == 10
+}
+
+test "records may straddle the pieces of a long trace, and the longest may span two" {
+  longest = command(:write, 0, 9) + List.filled(65_530, u8(0))
+  trace = prefixed_trace(List.filled(20_000, command(:read, 1, 4)) + [longest, longest])
+  report = analyze(trace, kind_of, latency_of)
+  expect report.count_in(:read) == 20_000 and report.count_in(:write) == 2
+  expect report.unreadable == []
+}
+
+test "a bad header fails the whole analysis" {
+  expect analyze("", kind_of, latency_of) fails BadHeader.cut_off
+  expect analyze("some other file", kind_of, latency_of) fails BadHeader.not_a_trace
+  expect analyze_in_chunks("CTRC", 3) fails BadHeader.cut_off
+}
+
+data DiskError {}
+
+test "a failure to get the next chunk reaches the caller" {
+  expect analyze_chunks(() => fail DiskError {}, kind_of, latency_of) fails DiskError {}
+}
+
+// What's written for one record: a command, and then some number of its bytes and of zeros.
+data Written { command: Command, length: Length }
+
+type Length = Int where 0 <= it <= 9
+type ChunkSize = Int where 1 <= it <= 40
+
+test "a report agrees with the commands that were written" (
+  written: [Written],
+  is_cut_off: Bool,
+  chunk_size: ChunkSize,
+) {
+  var latencies = Map<Kind, List<u64>>(), bad = List<(Int, Problem)>()
+  for index, item in written {
+    ticks = Int(item.command.complete) - item.command.submit
+    if item.length < 5 {
+      bad.push((index, :too_short(item.length, 5)))
+    } else if ticks < 0 {
+      bad.push((index, :no_latency))
+    } else {
+      latencies.get_or_insert(kind_of(item.command), []).push(u64(ticks))
+    }
+  }
+
+  var trace = prefixed_trace(written.map(item => {
+    copy (item.command.bytes() + [0, 0, 0, 0])[..item.length]
+  }))
+
+  if is_cut_off {
+    trace.extend([9, 0, 1, 1, 1, 2, 2])
+    bad.push((written.size, :cut_off))
+  }
+
+  report = analyze(trace, kind_of, latency_of)
+  expect analyze_in_chunks(trace, chunk_size) == report
+  expect report.groups.keys() == latencies.keys()
+  for kind, expected in latencies {
+    used = report.groups[kind].buckets()
+    expect used.sum(bucket => bucket.count) == expected.size
+    for bucket in used {
+      expect bucket.count == expected.count(ticks => bucket.low <= ticks <= bucket.high)
+    }
+  }
+
+  expect report.unreadable.flat_map(
+    run => List.filled_by(run.count, n => (run.index + n, run.problem))
+  ) == bad
+}
+
+test "any bytes after a header give a report" (
+  body: [u8],
+  record_size: Length,
+  chunk_size: ChunkSize,
+) {
+  header = if record_size == 0 { prefixed_trace([]) } else { fixed_trace(u16(record_size), []) }
+  trace = concat([header, body])
+  report = analyze(trace, kind_of, latency_of)
+  expect report == analyze_in_chunks(trace, chunk_size)
+  if record_size > 0 {
+    expect report.record_count == body.size.ceil_div(record_size)
+  }
+}
