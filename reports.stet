@@ -1,8 +1,9 @@
 // Keeps each group's histogram, and the records that couldn't be read.
 
+import unicode
 import ./buckets { Precision }
 import ./decoder { Entry }
-import ./histogram { Histogram }
+import ./histogram { Bucket, Histogram, Percent }
 import ./problems { Problem }
 import ./shapes { Shape }
 
@@ -80,3 +81,52 @@ fn Report.add_unreadable(edit self, index: Size, offset: Size, problem: Problem)
 pub fn Report.count_in(self, group: G) -> Size { @groups.get(group)?.total else 0 }
 
 pub fn Report.unreadable_count(self) -> Int { @unreadable.sum(run => run.count) }
+
+// Returns a table of each group's percentiles, each as its bucket's edges in ticks, and then the
+// records that couldn't be read. Runs of those beyond max_runs are counted but not listed.
+pub fn Report.summary<G: Key + Owned + Copy + Shown>(
+  self,
+  percents: [Percent] = [50, 90, 99, 99.9, 100],
+  max_runs: Size = 20,
+) -> Text {
+  var heading: List<Text> = ["group", "count"]
+  for percent in percents { heading.push("p{percent.text().without_trailing_zeros()}") }
+
+  var rows = [heading].list()
+  for group, latencies in @groups {
+    var row: List<Text> = ["{group}", "{latencies.total}"]
+    for percent in percents {
+      row.push(edges_text(latencies.percentile(percent) else panic("a group is never empty")))
+    }
+
+    rows.push(row)
+  }
+
+  var text = unicode.format_table(
+    rows,
+    [unicode.Align.left] + List.filled(percents.size + 1, unicode.Align.right),
+  )
+  text.add("{@unreadable_count()} of {@record_count} records couldn't be read\n")
+  for run in @unreadable.first_items(max_runs) { text.add("  {run}\n") }
+  if @unreadable.size > max_runs {
+    text.add("  and {@unreadable[max_runs..].sum(run => run.count)} more\n")
+  }
+
+  text
+}
+
+fn edges_text(bucket: Bucket) -> Text {
+  if bucket.low == bucket.high { "{bucket.low}" } else { "{bucket.low}-{bucket.high}" }
+}
+
+Unreadable is Shown {
+  fn text(self) -> Text {
+    which = if @count == 1 {
+      "record {@index}"
+    } else {
+      "records {@index} to {@index + @count - 1}"
+    }
+
+    "{which}, at byte {@offset}: {@problem}"
+  }
+}

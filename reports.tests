@@ -28,3 +28,28 @@ test "only neighbors with the same problem share a run" {
     Unreadable { index: 4, offset: 40, count: 2, problem: :no_latency },
   ]
 }
+
+test "a summary has each group's percentiles, and what couldn't be read" {
+  short = Outcome<u8>.unreadable(:too_short(1, 5))
+  report = report_of([:decoded(7), :decoded(201), short, short, :decoded(17), :decoded(0)])
+  expect report.summary() == """
+    group  count      p50      p90      p99    p99.9     p100
+    7          2        7    16-19    16-19    16-19    16-19
+    1          1  192-223  192-223  192-223  192-223  192-223
+    3 of 6 records couldn't be read
+      records 2 to 3, at byte 20: a length of 1, where the shape needs 5
+      record 5, at byte 50: no latency
+
+    """
+}
+
+test "a summary counts the unreadable records that it doesn't list" {
+  report = report_of([:unreadable(:invalid_value), :decoded(0), :decoded(0), :unreadable(:cut_off)])
+  expect report.summary(percents: [0, 99.999], max_runs: 1) == """
+    group  count  p0  p99.999
+    4 of 4 records couldn't be read
+      record 0, at byte 0: a value that the shape doesn't allow
+      and 3 more
+
+    """
+}
