@@ -12,7 +12,7 @@ pub type Outcome<R: Shape> = decoded(R) | unreadable(Problem)
 
 pub type Decoder<R: Shape> {
   // This is none until the header has arrived.
-  framing: Framing? = none,
+  internal readonly framing: Framing? = none,
   // The bytes from buffer[at] on haven't been decoded yet, and start at offset in the trace.
   buffer: List<u8> = [],
   at: Size = 0,
@@ -55,7 +55,7 @@ pub fn Decoder.push(edit self, chunk: [u8]) fails BadHeader {
 // Says that the trace has no more bytes. If it stops partway through a record, next then reports
 // it.
 pub fn Decoder.end(edit self) fails BadHeader {
-  claim if old @framing is not none { succeeds }
+  claim if old @framing is not none { succeeds and @framing == old @framing }
   claim if succeeds { @is_ended and @unread() == (old self).unread() }
   claim @entry_count == old @entry_count
 

@@ -29,6 +29,11 @@ pub fn read_header(trace: [u8]) -> Framing fails BadHeader {
     succeeds and result == :prefixed
   }
 
+  claim if trace.size >= 8 and trace.starts_with("CTRC") and little_endian(trace[4..6]) == 1 {
+    little_endian(trace[6..8]) == 0
+      or (succeeds and result is :fixed(size) and size == little_endian(trace[6..8]))
+  }
+
   if trace.size < header_size { fail :cut_off }
   if not trace.starts_with(magic) { fail :not_a_trace }
   match trace.load_le16(4) {

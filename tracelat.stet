@@ -3,11 +3,12 @@
 pub module
 
 import ./buckets
+import ./counting { count_ready, records_in }
 import ./decoder
-import ./framing
+import ./framing { read_header }
 import ./histogram { default_precision }
 import ./problems
-import ./reports { count_entry, new_report }
+import ./reports { new_report }
 import ./shapes
 
 pub trait Shape = shapes.Shape
@@ -37,8 +38,32 @@ pub fn analyze<R: Shape, G: Key + Owned + Copy>(
   latency_of: readonly fn(R) -> u64?,
   precision: Precision = default_precision,
 ) -> Report<G> fails BadHeader {
-  var reader = Decoder<R>(), report = new_report<G>(precision)
-  for piece in trace.chunks(piece_size) {
+  // Only a bad header stops an analysis, and each group gets just the trace's records that are its.
+  claim succeeds == (read_header(trace) succeeds)
+  claim if succeeds {
+    every group: G {
+      result.count_in(group)
+        == records_in(group, read_header(trace), trace[8..], group_of, latency_of)
+    }
+  }
+
+  var reader = Decoder<R>(), report = new_report<G>(precision), pushed = 0
+  while pushed < trace.size {
+    invariant 0 <= pushed <= trace.size and not reader.is_ended
+    invariant if reader.framing is some(known) {
+      read_header(trace) returns found and found == known and every group: G {
+        report.count_in(group)
+            + records_in(group, known, reader.unread() + trace[pushed..], group_of, latency_of)
+          == records_in(group, known, trace[8..], group_of, latency_of)
+      }
+    } else {
+      reader.unread() == trace[..pushed]
+        and pushed < 8
+        and every group: G { report.count_in(group) == 0 }
+    }
+
+    piece = trace[pushed..].first_items(piece_size)
+    pushed += piece.size
     reader.push(piece)
     count_ready(edit reader, edit report, group_of, latency_of)
   }
@@ -65,13 +90,4 @@ pub fn analyze_chunks<R: Shape, G: Key + Owned + Copy, E>(
   reader.end()
   count_ready(edit reader, edit report, group_of, latency_of)
   report
-}
-
-fn count_ready<R: Shape, G: Key + Owned + Copy>(
-  edit reader: Decoder<R>,
-  edit report: Report<G>,
-  group_of: readonly fn(R) -> G,
-  latency_of: readonly fn(R) -> u64?,
-) {
-  while reader.next() is some(entry) { count_entry(edit report, entry, group_of, latency_of) }
 }
