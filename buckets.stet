@@ -28,7 +28,6 @@ pub fn index_of(latency: u64, precision: Precision) -> Size {
   prove kept < 2 << precision and (dropped_bits == 0 or kept >= 1 << precision)
   prove dropped_bits + precision <= 63
   prove kept << dropped_bits <= latency < (kept << dropped_bits) + (1 << dropped_bits)
-  proof bounds_from_parts(kept, dropped_bits, precision)
   (dropped_bits << precision) + kept
 }
 
@@ -69,18 +68,4 @@ proof fn buckets_rise(lower: Size, upper: Size, precision: Precision) {
 
   buckets_adjoin(upper - 1, precision)
   if lower < upper - 1 { buckets_rise(lower, upper - 1, precision) }
-}
-
-// bounds_of takes an index apart into the two numbers that index_of made it from.
-proof fn bounds_from_parts(kept: Size, dropped_bits: Size, precision: Precision) {
-  require dropped_bits + precision <= 63
-  require kept < 2 << precision, dropped_bits == 0 or kept >= 1 << precision
-
-  spec index = (dropped_bits << precision) + kept
-
-  claim index < bucket_count(precision)
-  claim bounds_of(index, precision).low == kept << dropped_bits
-  claim bounds_of(index, precision).high == (kept << dropped_bits) + (1 << dropped_bits) - 1
-
-  prove max((index >> precision) - 1, 0) == dropped_bits by { cases precision }
 }

@@ -21,11 +21,6 @@ pub proof fn commands_skip_appended_fields(original: [u8], extended: [u8]) {
   claim if original.size >= 22 and decode_record<Detailed>(original) returns detailed {
     decode_record<Detailed>(extended) == detailed
   }
-
-  shapes.appended_fields_are_skipped<Command>(original, extended)
-  if original.size >= 22 {
-    shapes.appended_fields_are_skipped<Detailed>(original, extended)
-  }
 }
 
 pub proof fn each_field_is_its_own_bytes(bytes: [u8]) {

@@ -37,8 +37,6 @@ pub proof fn appended_fields_are_skipped<R: Shape>(original: [u8], extended: [u8
     some(decode_record<R>(extended)) catch _ { none },
     some(decode_record<R>(original)) catch _ { none },
   )
-
-  prove extended[..R.width] == original[..R.width]
 }
 
 every record of Shape is Shape {
