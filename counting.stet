@@ -17,6 +17,7 @@ pub fn count_ready<R: Shape, G: Key + Owned + Copy>(
 
   loop {
     invariant is_progress(old reader, old report, reader, report, group_of, latency_of)
+    decreases reader.unread().size
 
     entry = reader.next() else return
     count_entry(edit report, entry, group_of, latency_of)

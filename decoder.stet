@@ -113,7 +113,7 @@ fn Decoder.advance(edit self, size: Size) {
   require size <= @buffer.size - @at
 
   @at += size
-  @offset += size
+  @offset = Size.of(@offset + size) else panic("a trace is at most 2^56 bytes")
 }
 
 fn outcome_of<R: Shape>(bytes: [u8]) -> Outcome<R> {

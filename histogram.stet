@@ -86,6 +86,9 @@ pub fn Histogram.percentile(self, percent: Percent) -> Bucket? {
 fn Histogram.bucket_at(self, index: Size) -> Bucket {
   require index < @counts.size
 
+  claim result.count == @count_at(index)
+  claim buckets.Bounds { low: result.low, high: result.high } == bounds_of(index, @precision)
+
   bounds = bounds_of(index, @precision)
   Bucket { low: bounds.low, high: bounds.high, count: @counts[index] }
 }

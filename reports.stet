@@ -19,17 +19,18 @@ pub type Report<G: Key + Owned + Copy> {
   // In the order that they first appear in the trace.
   pub readonly groups: Map<G, Histogram>,
   pub readonly unreadable: List<Unreadable>,
+  pub readonly unreadable_count: Size,
 }
   // Each record is counted once, in a group or as unreadable.
-  claim @record_count
-    == @groups.values().sum(group => group.total) + @unreadable.sum(run => run.count)
+  claim @record_count == @groups.values().sum(group => group.total) + @unreadable_count
+  claim @unreadable_count == @unreadable.sum(run => run.count)
 
 Report is Equal
 
 pub fn new_report<G: Key + Owned + Copy>(precision: Precision) -> Report<G> {
   claim result.record_count == 0 and result.groups.is_empty()
 
-  Report { precision, record_count: 0, groups: Map(), unreadable: [] }
+  Report { precision, record_count: 0, groups: Map(), unreadable: [], unreadable_count: 0 }
 }
 
 // Counts the trace's next record. This isn't a method, so that users can't call it.
@@ -74,13 +75,12 @@ fn Report.add_unreadable(edit self, index: Size, offset: Size, problem: Problem)
     @unreadable.push(Unreadable { index, offset, count: 1, problem })
   }
 
+  @unreadable_count += 1
   @record_count += 1
 }
 
 // Returns how many records were decoded into a group.
 pub fn Report.count_in(self, group: G) -> Size { @groups.get(group)?.total else 0 }
-
-pub fn Report.unreadable_count(self) -> Int { @unreadable.sum(run => run.count) }
 
 // Returns a table of each group's percentiles, each as its bucket's edges in ticks, and then the
 // records that couldn't be read. Runs of those beyond max_runs are counted but not listed.
@@ -106,12 +106,16 @@ pub fn Report.summary<G: Key + Owned + Copy + Shown>(
     rows,
     [unicode.Align.left] + List.filled(percents.size + 1, unicode.Align.right),
   )
-  text.add("{@unreadable_count()} of {@record_count} records couldn't be read\n")
-  for run in @unreadable.first_items(max_runs) { text.add("  {run}\n") }
-  if @unreadable.size > max_runs {
-    text.add("  and {@unreadable[max_runs..].sum(run => run.count)} more\n")
+  text.add("{@unreadable_count} of {@record_count} records couldn't be read\n")
+  var unlisted = @unreadable_count
+  for at, run in @unreadable.first_items(max_runs) {
+    invariant unlisted == @unreadable[at..].sum(later => later.count)
+
+    text.add("  {run}\n")
+    unlisted -= run.count
   }
 
+  if unlisted > 0 { text.add("  and {unlisted} more\n") }
   text
 }
 

@@ -16,7 +16,7 @@ test "each record goes into its own group's histogram" {
   expect report.groups.keys() == [7, 1]
   expect report.groups[7].buckets().map(bucket => (bucket.low, bucket.high)) == [(7, 7), (16, 19)]
   expect report.count_in(7) == 2 and report.count_in(1) == 1 and report.count_in(2) == 0
-  expect report.record_count == 4 and report.unreadable_count() == 1
+  expect report.record_count == 4 and report.unreadable_count == 1
 }
 
 test "only neighbors with the same problem share a run" {

@@ -2,6 +2,9 @@
 
 pub module
 
+// A trace comes from outside, so no index, shift or conversion may fail on one.
+must only panic explicitly
+
 import ./buckets
 import ./counting { count_ready, records_in }
 import ./decoder
