@@ -21,6 +21,7 @@ pub type Decoder<R: Shape> {
   pub readonly is_ended: Bool = false,
 }
   claim @at <= @buffer.size
+  claim if @framing is none { @at == 0 }
 
 pub fn Decoder.new() -> Decoder<R> {
   claim result.entry_count == 0 and not result.is_ended
@@ -56,6 +57,7 @@ pub fn Decoder.push(edit self, chunk: [u8]) fails BadHeader {
 // it.
 pub fn Decoder.end(edit self) fails BadHeader {
   claim if old @framing is not none { succeeds and @framing == old @framing }
+  claim if old @framing is none and (old self).unread().size < 8 { fails :cut_off }
   claim if succeeds { @is_ended and @unread() == (old self).unread() }
   claim @entry_count == old @entry_count
 
@@ -101,7 +103,7 @@ pub fn Decoder.next(edit self) -> Entry<R>? {
 }
 
 fn Decoder.take_entry(edit self, size: Size, take outcome: Outcome<R>) -> Entry<R> {
-  require size <= @buffer.size - @at
+  require @framing is not none, size <= @buffer.size - @at
 
   entry = Entry { index: @entry_count, offset: @offset, outcome }
   @entry_count += 1
@@ -110,7 +112,7 @@ fn Decoder.take_entry(edit self, size: Size, take outcome: Outcome<R>) -> Entry<
 }
 
 fn Decoder.advance(edit self, size: Size) {
-  require size <= @buffer.size - @at
+  require @framing is not none, size <= @buffer.size - @at
 
   @at += size
   @offset = Size.of(@offset + size) else panic("a trace is at most 2^56 bytes")

@@ -43,6 +43,14 @@ pub fn read_header(trace: [u8]) -> Framing fails BadHeader {
   }
 }
 
+// What follows a header has no effect on how it's read.
+pub proof fn header_stands_alone(start: [u8], trace: [u8]) {
+  require start.size >= 8, trace.starts_with(start)
+
+  claim (read_header(start) succeeds) == (read_header(trace) succeeds)
+  claim if read_header(start) returns found { read_header(trace) == found }
+}
+
 // Where a record's own bytes are. They come after its prefix, if it has one.
 pub data Extent { start: Size, end: Size }
 

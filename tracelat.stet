@@ -66,8 +66,17 @@ pub fn analyze<R: Shape, G: Key + Owned + Copy>(
     }
 
     piece = trace[pushed..].first_items(piece_size)
+    spec ahead = reader.unread() + trace[pushed..]
+    spec had_header = reader.framing is not none
     pushed += piece.size
+    prove had_header or reader.unread() + piece == trace[..pushed]
+    proof if pushed >= 8 { framing.header_stands_alone(trace[..pushed], trace) }
     reader.push(piece)
+    prove if had_header { reader.unread() + trace[pushed..] == ahead }
+    prove if not had_header and reader.framing is not none {
+      reader.unread() + trace[pushed..] == trace[8..]
+    }
+
     count_ready(edit reader, edit report, group_of, latency_of)
   }
 
