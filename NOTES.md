@@ -15,3 +15,17 @@
 5. My grouping function can't alter the records that it inspects.
 6. No record vanishes: each is either counted in a group or reported as unreadable.
 7. A percentile's bucket holds the latency that I'd find by sorting them all.
+
+## Other rules
+- A record that's shorter than the shape is unreadable, and its missing fields get no defaults. To
+  read an older trace, declare a shape with just the fields that it has.
+- A record that the trace's end cuts off is unreadable, even if all the shape's fields are there.
+- Decoding carries on after an unreadable record, from where its declared length ends. The format
+  has no checksum or marker, so a damaged length prefix misplaces the records after it.
+- Unreadable records in a row that have the same problem are listed as one run.
+- A header is refused if it's incomplete, doesn't start with `CTRC`, has version 0, or has version 1
+  and a record size of 0.
+- Groups are listed in the order that they first appear, and one with no records isn't listed.
+- The 0th percentile is the lowest bucket in use, and an empty histogram has no percentiles.
+- A summary lists the first 20 runs of unreadable records and counts the rest, unless it's given
+  another `max_runs`.

@@ -1,5 +1,67 @@
 # tracelat
-Decodes a binary trace of storage commands against a record shape that you declare, and bins the latencies into histograms with exact bucket edges.
+A Stet package that decodes a binary trace of storage commands against a record shape that you declare. It skips the trailing fields that newer versions append, bins each group's latencies into a log-linear histogram with exact edges, and reports percentiles and the records that it couldn't read.
+
+Add it to a program with `stet add DIR perf/tracelat`, where DIR is this folder. This program reads a trace from standard input.
+
+```stet
+import io
+import perf/tracelat
+
+// The fields that you care about, in the order that the trace has them.
+data Command { opcode: u8, queue: u16, submit: u64, complete: u64 }
+
+// A field is as wide as its type unless it's given a width here, in bytes.
+Command is tracelat.Shape { may build; submit as 6, complete as 6 }
+
+type Kind = read | write | flush | other
+
+fn kind_of(command: Command) -> Kind {
+  match command.opcode { 0 => :flush; 1 => :write; 2 => :read; else => :other }
+}
+
+// This is none for a command that completes before it's submitted, which is then reported.
+fn latency_of(command: Command) -> u64? { command.complete.checked_sub(command.submit) }
+
+fn main() {
+  report = tracelat.analyze(io.read_stdin(), kind_of, latency_of)
+  Console.print(report.summary(percents: [50, 99.9]))
+  if report.groups.get(:read)?.percentile(99) is some(bucket) {
+    Console.print("99% of reads took at most {bucket.high} ticks")
+  }
+}
+```
+```text
+group  count          p50        p99.9
+read   69948      800-803  76288-76799
+write  28064    2736-2751  74752-75263
+flush   1987  18816-18943  96256-96767
+1 of 100000 records couldn't be read
+  record 41999, at byte 1043199: no latency
+
+99% of reads took at most 999 ticks
+```
+
+To try it with no trace of your own, build the demo and its stand-in simulator:
+
+    stet build demo/main.stet -o tmp/demo
+    stet build demo/simulate.stet -o tmp/simulate
+    tmp/simulate > tmp/commands.trace
+    tmp/demo < tmp/commands.trace
+
+## What it offers
+| Name | What it does |
+|-|-|
+| `analyze(trace, group_of, latency_of, precision)` | Returns a trace's `Report`. It fails only with `BadHeader` |
+| `analyze_chunks(next_chunk, group_of, latency_of, precision)` | The same, for a trace that needn't fit in memory. The demo uses it, and reads about 40 million records (1 GB) a second |
+| `Report` | Has a `Histogram` for each of its `groups`, the `unreadable` records, their counts, and `summary()` |
+| `Histogram` | Has `total`, `buckets()` and `percentile(percent)`. A `Bucket` has a `count`, and includes both its `low` and `high` edges |
+| `Decoder<Command>()` | Gives the records themselves. `push` each chunk and then call `end()`. After each of those, call `next()` until it returns none |
+
+**Shapes.** A field can be a `u8`, `u16`, `u32`, `u64`, `i8`, `i16`, `i32` or `Int`, an array such as `[u8; 3]` for bytes that you don't use, or another shape. An integer's width can be from 1 byte up to its type's, and any other width stops the build. A record that breaks a `where` on the shape or on a field is reported as unreadable.
+
+**Buckets.** With a precision of p, each latency below 2^(p + 1) has its own bucket, and each doubling after that has 2^p. It can be from 0 to 16, and the default of 7 keeps a bucket's width under 1% of its latencies. A percentile is the bucket of the nearest-rank latency, with no interpolation.
+
+**Counters that wrap.** If ticks are a u32 that wraps around, have `latency_of` return `u64(command.complete -% command.submit)`.
 
 ## The trace format
 All numbers are little-endian. A trace starts with a header of 8 bytes.
@@ -11,3 +73,18 @@ All numbers are little-endian. A trace starts with a header of 8 bytes.
 | 6 and 7 | In version 1, the size of every record. Later versions reserve them, and they're ignored |
 
 In version 1, the records follow back to back. From version 2 on, each has a 2-byte prefix with its length, which doesn't count the prefix.
+
+## What's proved, and what's tested
+Proved:
+- A record that holds the whole shape decodes to the same values, whatever is appended to it.
+- Each record is decoded from the bytes inside its declared length and no others, and the next one starts right after them, wherever the chunks are cut.
+- Every latency is inside exactly one bucket, and adding it to a histogram adds one to that bucket alone.
+- A histogram's bucket counts add up to its total. From `analyze`, each group's total is the number of the trace's records that decode, have a latency and belong to that group.
+- A report's count of records is its groups' totals plus its unreadable records.
+- A percentile is the first bucket in use that brings the running count up to that percent.
+
+Those about shapes are proved for a stand-in shape of which nothing else is known. That each field holds the number in its own bytes is proved for the example's shape, and only tested for other kinds of field.
+
+The compiler refuses a grouping function that changes a record, changes a variable outside it or writes a file, and test/misuse.sh checks that it does.
+
+Only tested, mostly against plain models on generated traces: that the buckets' edges follow the rule above, that the latency which is binned is the one your function gave, that `analyze_chunks` agrees with `analyze`, which records are listed as unreadable and why, which headers are refused, and the summary's text.
