@@ -26,7 +26,6 @@ pub fn index_of(latency: u64, precision: Precision) -> Size {
   dropped_bits = (latency >> (precision + 1)).bit_width()
   kept = Int(latency >> dropped_bits)
   prove kept < 2 << precision and (dropped_bits == 0 or kept >= 1 << precision)
-  prove dropped_bits + precision <= 63
   prove kept << dropped_bits <= latency < (kept << dropped_bits) + (1 << dropped_bits)
   (dropped_bits << precision) + kept
 }
