@@ -19,6 +19,7 @@
 ## Other rules
 - A record that's shorter than the shape is unreadable, and its missing fields get no defaults. To
   read an older trace, declare a shape with just the fields that it has.
+- An array in a shape has at least one item, or the build stops.
 - A record that the trace's end cuts off is unreadable, even if all the shape's fields are there.
 - Decoding carries on after an unreadable record, from where its declared length ends. The format
   has no checksum or marker, so a damaged length prefix misplaces the records after it.

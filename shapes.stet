@@ -1,6 +1,5 @@
 // Decodes one record's bytes against a shape, which is a type whose fields each have a width.
 
-import arrays
 import type_parts { Array, Refused }
 import ./problems { Problem }
 
@@ -90,17 +89,21 @@ fn inner_widths<W: wrapper of Shape>() -> (Size, Size) {
 }
 
 Array<T: Shape + Copy, n> is Shape {
-  width = n * T.width
+  width = array_width<T, n>()
 
   fn load(bytes: [u8]) -> [T; n]? {
-    items: [T; n] = arrays.filled_by(i => {
-      T.load(bytes[i * T.width..(i + 1) * T.width]) else fail Problem.invalid_value
-    }) catch _ {
-      return none
-    }
-
+    var items = [try T.load(bytes[..T.width]); n]
+    for i in 1..n { items[i] = try T.load(bytes[i * T.width..(i + 1) * T.width]) }
     items
   }
+}
+
+fn array_width<T: Shape, n>() -> Size fails Refused {
+  if n == 0 {
+    fail Refused { message: "An array in a shape needs at least one item." }
+  }
+
+  n * T.width
 }
 
 u8 is Shape {
