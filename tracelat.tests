@@ -15,6 +15,22 @@ fn analyze_in_chunks(trace: [u8], chunk_size: Int) -> Report<Kind> {
   analyze_chunks(() => rest.next().map(chunk => copy chunk), kind_of, latency_of)
 }
 
+// Hands over chunks of these sizes, which may be empty, and then whatever is left of the trace.
+fn analyze_cut_into(trace: [u8], sizes: [Length], precision: Precision) -> Report<Kind> {
+  var at = 0, calls = 0
+  report = analyze_chunks(() => {
+    calls += 1
+    if calls > sizes.size + 1 { return none }
+    chunk = copy trace[at..].first_items(sizes.get(calls - 1) else trace.size)
+    at += chunk.size
+    chunk
+  }, kind_of, latency_of, precision)
+
+  // It reads to the first none, and no further.
+  expect calls == sizes.size + 2
+  report
+}
+
 test "a trace becomes a histogram for each group, and a list of what couldn't be read" {
   trace = prefixed_trace([
     command(:read, 10, 30),
@@ -38,6 +54,28 @@ test "a trace becomes a histogram for each group, and a list of what couldn't be
 test "the caller chooses the precision" {
   report = analyze(fixed_trace(5, [command(:read, 0, 1000)]), kind_of, latency_of, precision: 0)
   expect report.groups[:read].buckets() == [Bucket { low: 512, high: 1023, count: 1 }]
+}
+
+test "each precision is kept, from memory and in chunks" {
+  precision = each(0..=16)
+  trace = fixed_trace(5, [command(:read, 0, 65_535)])
+  report = if each(true, false) {
+    analyze(trace, kind_of, latency_of, precision)
+  } else {
+    analyze_cut_into(trace, [9], precision)
+  }
+
+  // The latencies from 2^15 to 2^16 - 1 share 2^precision buckets, and this one is in the last.
+  low = u64(65_536 - max(32_768 >> precision, 1))
+  expect report.precision == precision
+  expect report.groups[:read].buckets() == [Bucket { low, high: 65_535, count: 1 }]
+}
+
+test "an empty chunk doesn't end the trace, wherever it comes" {
+  trace = prefixed_trace([command(:read, 1, 4), command(:write, 2, 9)])
+  var sizes = List<Length>.filled(each(0..=trace.size), 1)
+  report = analyze_cut_into(trace, sizes + [0, 0], precision: 7)
+  expect report.count_in(:read) == 1 and report.count_in(:write) == 1 and report.unreadable == []
 }
 
 test "a tick counter that wraps can be measured across the wrap" {
@@ -66,16 +104,30 @@ test "a failure to get the next chunk reaches the caller" {
   expect analyze_chunks(() => fail DiskError {}, kind_of, latency_of) fails DiskError {}
 }
 
+test "a failure partway through a trace isn't taken for its end" {
+  var chunks = [fixed_trace(5, [command(:read, 1, 4)])].list()
+  expect analyze_chunks(
+    () => some(chunks.pop() else fail DiskError {}),
+    kind_of,
+    latency_of,
+  ) fails DiskError {}
+}
+
 // What's written for one record: a command, and then some number of its bytes and of zeros.
 data Written { command: Command, length: Length }
 
 type Length = Int where 0 <= it <= 9
 type ChunkSize = Int where 1 <= it <= 40
 
+// The finer ones take far more memory, and "each precision is kept" has them.
+type Coarse = Precision where it <= 9
+
 test "a report agrees with the commands that were written" (
   written: [Written],
   is_cut_off: Bool,
   chunk_size: ChunkSize,
+  cuts: [Length],
+  precision: Coarse,
 ) {
   var latencies = Map<Kind, List<u64>>(), bad = List<(Int, Problem)>()
   for index, item in written {
@@ -98,11 +150,14 @@ test "a report agrees with the commands that were written" (
     bad.push((written.size, :cut_off))
   }
 
-  report = analyze(trace, kind_of, latency_of)
-  expect analyze_in_chunks(trace, chunk_size) == report
+  report = analyze(trace, kind_of, latency_of, precision)
+  expect analyze_cut_into(trace, cuts, precision) == report
+  expect analyze_in_chunks(trace, chunk_size) == analyze(trace, kind_of, latency_of)
+  expect report.record_count == written.size + Int(is_cut_off)
   expect report.groups.keys() == latencies.keys()
   for kind, expected in latencies {
     used = report.groups[kind].buckets()
+    expect report.groups[kind].precision == precision
     expect used.sum(bucket => bucket.count) == expected.size
     for bucket in used {
       expect bucket.count == expected.count(ticks => bucket.low <= ticks <= bucket.high)
@@ -112,6 +167,10 @@ test "a report agrees with the commands that were written" (
   expect report.unreadable.flat_map(
     run => List.filled_by(run.count, n => (run.index + n, run.problem))
   ) == bad
+
+  for run in report.unreadable {
+    expect run.offset == 8 + written[..run.index].sum(item => 2 + item.length)
+  }
 }
 
 test "any bytes after a header give a report" (
