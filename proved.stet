@@ -1,7 +1,7 @@
 // This file is only here for its proofs. Generic code is proved for the types that it's given, so
 // these are shapes to give it.
 
-import ./shapes { Shape, decode_record }
+import ./shapes { Shape, decode_record, twos_complement }
 
 pub data Command { opcode: u8, queue: u16, submit: u64, complete: u64 }
 
@@ -31,4 +31,17 @@ pub proof fn each_field_is_its_own_bytes(bytes: [u8]) {
     and command.queue == little_endian(bytes[1..3])
     and command.submit == little_endian(bytes[3..9])
     and command.complete == little_endian(bytes[9..15])
+}
+
+pub proof fn each_kind_of_field_is_its_own_bytes(bytes: [u8]) {
+  require bytes.size >= 22
+
+  claim (decode_record<Detailed>(bytes) succeeds) == (little_endian(bytes[15..17]) < 1024)
+  claim if decode_record<Detailed>(bytes) returns detailed {
+    detailed.command == decode_record<Command>(bytes)
+      and detailed.depth == little_endian(bytes[15..17])
+      and detailed.drift == twos_complement(bytes[17..20])
+      and detailed.reserved[0] == bytes[20]
+      and detailed.reserved[1] == bytes[21]
+  }
 }

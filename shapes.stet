@@ -108,54 +108,102 @@ fn array_width<T: Shape, n>() -> Size fails Refused {
 
 u8 is Shape {
   width = 1
-  fn load(bytes: [u8]) -> u8? { bytes[0] }
+
+  fn load(bytes: [u8]) -> u8? {
+    claim result is some(value) and value == little_endian(bytes)
+
+    bytes[0]
+  }
 }
 
 u16 is Shape {
   width = 2
   min_width = 1
-  fn load(bytes: [u8]) -> u16? { u16(bytes.load_le64_padded()) }
+
+  fn load(bytes: [u8]) -> u16? {
+    claim result is some(value) and value == little_endian(bytes)
+
+    u16(bytes.load_le64_padded())
+  }
 }
 
 u32 is Shape {
   width = 4
   min_width = 1
-  fn load(bytes: [u8]) -> u32? { u32(bytes.load_le64_padded()) }
+
+  fn load(bytes: [u8]) -> u32? {
+    claim result is some(value) and value == little_endian(bytes)
+
+    u32(bytes.load_le64_padded())
+  }
 }
 
 u64 is Shape {
   width = 8
   min_width = 1
-  fn load(bytes: [u8]) -> u64? { bytes.load_le64_padded() }
+
+  fn load(bytes: [u8]) -> u64? {
+    claim result is some(value) and value == little_endian(bytes)
+
+    bytes.load_le64_padded()
+  }
 }
 
 i8 is Shape {
   width = 1
-  fn load(bytes: [u8]) -> i8? { i8(load_signed(bytes)) }
+
+  fn load(bytes: [u8]) -> i8? {
+    claim result is some(value) and value == twos_complement(bytes)
+
+    i8(load_signed(bytes))
+  }
 }
 
 i16 is Shape {
   width = 2
   min_width = 1
-  fn load(bytes: [u8]) -> i16? { i16(load_signed(bytes)) }
+
+  fn load(bytes: [u8]) -> i16? {
+    claim result is some(value) and value == twos_complement(bytes)
+
+    i16(load_signed(bytes))
+  }
 }
 
 i32 is Shape {
   width = 4
   min_width = 1
-  fn load(bytes: [u8]) -> i32? { i32(load_signed(bytes)) }
+
+  fn load(bytes: [u8]) -> i32? {
+    claim result is some(value) and value == twos_complement(bytes)
+
+    i32(load_signed(bytes))
+  }
 }
 
 Int is Shape {
   width = 8
   min_width = 1
-  fn load(bytes: [u8]) -> Int? { load_signed(bytes) }
+
+  fn load(bytes: [u8]) -> Int? {
+    claim result is some(value) and value == twos_complement(bytes)
+
+    load_signed(bytes)
+  }
 }
 
 // Reads two's complement, with the sign in the top bit of the last byte.
 fn load_signed(bytes: [u8]) -> Int {
   require 1 <= bytes.size <= 8
 
+  claim result == twos_complement(bytes)
+
   spare_bits = 64 - 8 * bytes.size
   Int.wrap(bytes.load_le64_padded() <<% spare_bits) >> spare_bits
+}
+
+// The last byte counts as negative from 128 up.
+pub spec fn twos_complement(bytes: [u8]) -> Int {
+  is_negative = bytes.last() is some(top) and top >= 128
+  little_endian(bytes) - if is_negative { pow256(bytes.size) } else { 0 }
 }
