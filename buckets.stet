@@ -52,6 +52,31 @@ pub proof fn only_one_bucket(latency: u64, index: Size, precision: Precision) {
   if home < index { buckets_rise(home, index, precision) }
 }
 
+// Each latency below 2^(precision + 1) has a bucket to itself.
+pub proof fn small_latencies_are_exact(latency: u64, precision: Precision) {
+  require latency < 2 << precision
+
+  claim bounds_of(index_of(latency, precision), precision) == Bounds { low: latency, high: latency }
+}
+
+// From there on, the latencies from 2^power to its double are cut into 2^precision equal buckets.
+pub proof fn doublings_are_cut_evenly(latency: u64, power: Int, precision: Precision) {
+  require precision < power < 64, 1 << power <= latency < 2 << power
+
+  spec bounds = bounds_of(index_of(latency, precision), precision)
+  spec width_bits = power - precision
+
+  claim bounds.low == (latency >> width_bits) << width_bits
+  claim bounds.high + 1 == bounds.low + (1 << width_bits)
+
+  index = index_of(latency, precision)
+  kept = latency >> width_bits
+  prove (latency >> (precision + 1)).bit_width() == width_bits by bits
+  prove 1 << precision <= kept < 2 << precision by bits
+  prove index == (width_bits << precision) + kept
+  prove index >> precision == width_bits + 1
+}
+
 // Each bucket starts just after the one before it ends.
 pub proof fn buckets_adjoin(index: Size, precision: Precision) {
   require index + 1 < bucket_count(precision)

@@ -34,6 +34,17 @@ pub fn read_header(trace: [u8]) -> Framing fails BadHeader {
       or (succeeds and result is :fixed(size) and size == little_endian(trace[6..8]))
   }
 
+  // Nothing else is accepted, and a refusal gives the first thing that's wrong.
+  claim if trace.size < 8 {
+    fails :cut_off
+  } else if not trace.starts_with("CTRC") {
+    fails :not_a_trace
+  } else if little_endian(trace[4..6]) == 0 {
+    fails :version_zero
+  } else if little_endian(trace[4..6]) == 1 and little_endian(trace[6..8]) == 0 {
+    fails :record_size_zero
+  }
+
   if trace.size < header_size { fail :cut_off }
   if not trace.starts_with(magic) { fail :not_a_trace }
   match trace.load_le16(4) {
