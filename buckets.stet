@@ -84,7 +84,7 @@ pub proof fn buckets_adjoin(index: Size, precision: Precision) {
   claim bounds_of(index + 1, precision).low == bounds_of(index, precision).high + 1
 }
 
-proof fn buckets_rise(lower: Size, upper: Size, precision: Precision) {
+pub proof fn buckets_rise(lower: Size, upper: Size, precision: Precision) {
   require lower < upper < bucket_count(precision)
   decreases upper
 

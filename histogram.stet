@@ -1,6 +1,8 @@
 // Counts latencies by bucket, and finds their percentiles.
 
-import ./buckets { Precision, bounds_of, bucket_count, index_of }
+part histogram_laws
+
+import ./buckets { Bounds, Precision, bounds_of, bucket_count, index_of }
 
 // No bucket is wider than 1/128 of the latencies in it.
 pub const default_precision: Precision = 7
@@ -26,6 +28,7 @@ Histogram is Equal
 
 pub fn Histogram.new(precision: Precision = default_precision) -> Histogram {
   claim result.total == 0 and result.precision == precision
+  claim result.holds([])
 
   Histogram { precision, total: 0, counts: [] }
 }
@@ -41,6 +44,10 @@ pub fn Histogram.add(edit self, latency: u64) {
     buckets.only_one_bucket(latency, other, @precision)
   }
 
+  claim every earlier: [u64] {
+    if (old self).holds(earlier) { @holds(earlier + [latency]) }
+  }
+
   index = index_of(latency, @precision)
   if index >= @counts.size { @counts.grow_to(index + 1, 0) }
   @counts[index] += 1
@@ -50,11 +57,25 @@ pub fn Histogram.add(edit self, latency: u64) {
 // Returns the buckets that aren't empty, lowest first.
 pub fn Histogram.buckets(self) -> List<Bucket> {
   claim result.sum(bucket => bucket.count) == @total
+  claim every bucket in result { bucket.count > 0 and @has_bucket(bucket) }
+  claim every i in 1..result.size { result[i - 1].high < result[i].low }
+
+  // None that's in use is left out.
+  claim every index in 0..@counts.size { @counts[index] == 0 or result.has(@bucket_at(index)) }
 
   var used = List<Bucket>()
   for index, count in @counts {
     invariant used.sum(bucket => bucket.count) == @counts[..index].sum()
+    invariant every bucket in used { bucket.count > 0 and @has_bucket(bucket) }
+    invariant every i in 1..used.size { used[i - 1].high < used[i].low }
+    invariant if used.last() is some(last) { index_of(last.low, @precision) < index }
+    invariant every done in 0..index { @counts[done] == 0 or used.has(@bucket_at(done)) }
 
+    proof if used.last() is some(last) {
+      buckets.buckets_rise(index_of(last.low, @precision), index, @precision)
+    }
+
+    proof buckets.only_one_bucket(bounds_of(index, @precision).low, index, @precision)
     if count > 0 { used.push(@bucket_at(index)) }
   }
 
@@ -87,13 +108,31 @@ fn Histogram.bucket_at(self, index: Size) -> Bucket {
   require index < @counts.size
 
   claim result.count == @count_at(index)
-  claim buckets.Bounds { low: result.low, high: result.high } == bounds_of(index, @precision)
+  claim Bounds { low: result.low, high: result.high } == bounds_of(index, @precision)
 
   bounds = bounds_of(index, @precision)
   Bucket { low: bounds.low, high: bounds.high, count: @counts[index] }
 }
 
 pub spec fn Histogram.count_at(self, index: Int) -> Int { @counts.get(index) else 0 }
+
+// It's the histogram of these latencies: each bucket counts those that are between its edges.
+pub spec fn Histogram.holds(self, latencies: [u64]) -> Bool {
+  @total == latencies.size and every index in 0..bucket_count(@precision) {
+    @count_at(index) == count_inside(latencies, bounds_of(index, @precision))
+  }
+}
+
+pub spec fn count_inside(latencies: [u64], bounds: Bounds) -> Int {
+  latencies.count(latency => bounds.low <= latency <= bounds.high)
+}
+
+// These are the edges and the count of one of its buckets.
+spec fn Histogram.has_bucket(self, bucket: Bucket) -> Bool {
+  index = index_of(bucket.low, @precision)
+  Bounds { low: bucket.low, high: bucket.high } == bounds_of(index, @precision)
+    and bucket.count == @count_at(index)
+}
 
 // The bucket is in use, and is the first such one to bring the running count up to the percent.
 spec fn Histogram.is_percentile(self, index: Int, percent: Percent) -> Bool {
