@@ -1,68 +1,179 @@
-// Moves records from a decoder into a report.
+// Moves a trace's records through a decoder and into a report.
+//
+// These claims start with an `if`, and not a `proved require`, which each importer would have to
+// prove again for their own functions.
 
 import ./decoder { Decoder }
-import ./framing { Framing }
-import ./reports { Report, count_entry }
-import ./shapes { Shape, decode_record }
+import ./framing { BadHeader, read_header }
+import ./reports { Report, count_entry, extension_describes, extensions_join, verdict_on_entry }
+import ./shapes { Shape }
+import ./verdicts {
+  Verdict, cut_record, has_header, leftover, records_carry_on, verdicts_of, whole_records,
+}
+
+// Counts the records that the trace's next bytes complete. seen is the trace so far, which only
+// proofs keep.
+pub fn count_chunk<R: Shape, G: Key + Owned + Copy>(
+  edit reader: Decoder<R>,
+  edit report: Report<G>,
+  seen: ProofOnly<List<u8>>,
+  chunk: [u8],
+  group_of: readonly fn(R) -> G,
+  latency_of: readonly fn(R) -> u64?,
+) fails BadHeader {
+  require not reader.is_ended
+
+  spec was_caught_up = is_caught_up(old reader, old report, seen, group_of, latency_of)
+
+  claim not reader.is_ended and report.precision == old report.precision
+  claim if was_caught_up {
+    fails == ((seen + chunk).size >= 8 and not has_header(seen + chunk))
+  }
+
+  claim if was_caught_up and succeeds {
+    is_caught_up(reader, report, seen + chunk, group_of, latency_of)
+  }
+
+  spec trace = seen + chunk
+  prove if seen.size >= 8 { trace[..8] == seen[..8] and trace[8..] == seen[8..] + chunk }
+  reader.push(chunk)
+  spec pushed = reader
+  count_ready(edit reader, edit report, group_of, latency_of)
+  proof if is_caught_up(old reader, old report, seen, group_of, latency_of)
+      and reader.framing is some(known) {
+    if seen.size >= 8 {
+      records_carry_on(known, seen[8..], chunk, group_of, latency_of)
+    }
+
+    prove read_header(trace[..8]) returns found and found == known
+    earlier = if seen.size < 8 { [] } else { whole_records(known, seen[8..], group_of, latency_of) }
+    added = ready(pushed, group_of, latency_of)
+    extension_describes(old report, report, earlier, added)
+    prove identical(earlier + added, whole_records(known, trace[8..], group_of, latency_of))
+    prove reader.unread() == leftover(known, trace[8..])
+  }
+}
+
+// Ends the trace, and counts its last record if that's cut off.
+pub fn count_end<R: Shape, G: Key + Owned + Copy>(
+  edit reader: Decoder<R>,
+  edit report: Report<G>,
+  seen: ProofOnly<List<u8>>,
+  group_of: readonly fn(R) -> G,
+  latency_of: readonly fn(R) -> u64?,
+) fails BadHeader {
+  claim report.precision == old report.precision
+  claim if is_caught_up(old reader, old report, seen, group_of, latency_of) {
+    succeeds == has_header(seen)
+      and (fails or report.describes(verdicts_of(seen, group_of, latency_of)))
+  }
+
+  reader.end()
+  spec ended = reader
+  count_ready(edit reader, edit report, group_of, latency_of)
+  proof if is_caught_up(old reader, old report, seen, group_of, latency_of)
+      and reader.framing is some(known) {
+    earlier = whole_records(known, seen[8..], group_of, latency_of)
+    added = ready(ended, group_of, latency_of)
+    extension_describes(old report, report, earlier, added)
+    prove identical(added, cut_record<G>(leftover(known, seen[8..])))
+    prove identical(earlier + added, verdicts_of(seen, group_of, latency_of))
+  }
+}
 
 // Counts every record that the decoder has ready.
-pub fn count_ready<R: Shape, G: Key + Owned + Copy>(
+fn count_ready<R: Shape, G: Key + Owned + Copy>(
   edit reader: Decoder<R>,
   edit report: Report<G>,
   group_of: readonly fn(R) -> G,
   latency_of: readonly fn(R) -> u64?,
 ) {
-  claim is_progress(old reader, old report, reader, report, group_of, latency_of)
-  claim if reader.framing is some(known) { not known.has_record(reader.unread()) }
+  claim if old reader.entry_count == old report.record_count {
+    report.extends(old report, ready(old reader, group_of, latency_of))
+  }
+
+  claim is_in_step(old reader, old report, reader, report)
+  claim if not reader.is_ended { reader.unread() == unready(old reader) }
 
   loop {
-    invariant is_progress(old reader, old report, reader, report, group_of, latency_of)
+    spec done = reader.entry_count - old reader.entry_count
+
+    invariant is_in_step(old reader, old report, reader, report)
+    invariant 0 <= done <= ready(old reader, group_of, latency_of).size
+    invariant identical(
+      ready(old reader, group_of, latency_of)[done..],
+      ready(reader, group_of, latency_of),
+    )
+    invariant if old reader.entry_count == old report.record_count {
+      report.extends(old report, ready(old reader, group_of, latency_of)[..done])
+    }
+
+    invariant reader.is_ended or unready(reader) == unready(old reader)
     decreases reader.unread().size
 
+    spec before = reader
+    spec counted = report
     entry = reader.next() else return
     count_entry(edit report, entry, group_of, latency_of)
-  }
-}
-
-// Whatever bytes come later, a group's records so far plus those still ahead stay the same.
-spec fn is_progress<R: Shape, G: Key + Owned + Copy>(
-  old_reader: Decoder<R>,
-  old_report: Report<G>,
-  reader: Decoder<R>,
-  report: Report<G>,
-  group_of: fn(R) -> G,
-  latency_of: fn(R) -> u64?,
-) -> Bool {
-  if reader.framing != old_reader.framing or reader.is_ended != old_reader.is_ended { return false }
-  known = reader.framing
-    else return identical(report, old_report) and reader.unread() == old_reader.unread()
-
-  every group: G {
-    every later: [u8] {
-      if later.size == 0 or not reader.is_ended {
-        report.count_in(group)
-            + records_in(group, known, reader.unread() + later, group_of, latency_of)
-          == old_report.count_in(group)
-            + records_in(group, known, old_reader.unread() + later, group_of, latency_of)
+    proof {
+      all = ready(old reader, group_of, latency_of)
+      verdict = verdict_on_entry(entry, group_of, latency_of)
+      prove identical(
+        ready(before, group_of, latency_of),
+        [verdict] + ready(reader, group_of, latency_of),
+      )
+      prove identical(all[..done] + [verdict], all[..done + 1])
+      if old reader.entry_count == old report.record_count {
+        extensions_join(old report, counted, report, all[..done], [verdict])
       }
     }
   }
 }
 
-// How many of the records after a trace's header belong in a group.
-pub spec fn records_in<R: Shape, G: Key + Owned + Copy>(
-  group: G,
-  framing: Framing,
-  body: [u8],
+// The report has gained as many records as the decoder has given, and neither's settings changed.
+spec fn is_in_step<R: Shape, G: Key + Owned + Copy>(
+  old_reader: Decoder<R>,
+  old_report: Report<G>,
+  reader: Decoder<R>,
+  report: Report<G>,
+) -> Bool {
+  report.record_count - old_report.record_count == reader.entry_count - old_reader.entry_count
+    and report.precision == old_report.precision
+    and reader.framing == old_reader.framing
+    and reader.is_ended == old_reader.is_ended
+}
+
+// The report has every whole record of the trace so far, and the decoder has the bytes after them.
+pub spec fn is_caught_up<R: Shape, G: Key + Owned + Copy>(
+  reader: Decoder<R>,
+  report: Report<G>,
+  seen: [u8],
   group_of: fn(R) -> G,
   latency_of: fn(R) -> u64?,
-) -> Int {
-  decreases body.size
+) -> Bool {
+  if reader.is_ended or reader.entry_count != report.record_count { return false }
+  known =
+    reader.framing else return seen.size < 8 and reader.unread() == seen and report.describes([])
 
-  if not framing.has_record(body) { return 0 }
-  end = framing.stored_size(body)
-  belongs = decode_record<R>(body[framing.prefix_size()..end]) returns record
-    and latency_of(record) is not none
-    and group_of(record) == group
-  Int(belongs) + records_in(group, framing, body[end..], group_of, latency_of)
+  seen.size >= 8
+    and read_header(seen[..8]) returns found
+    and found == known
+    and reader.unread() == leftover(known, seen[8..])
+    and report.describes(whole_records(known, seen[8..], group_of, latency_of))
+}
+
+// The verdicts on the records that a decoder can give without more bytes.
+spec fn ready<R: Shape, G: Key + Owned + Copy>(
+  reader: Decoder<R>,
+  group_of: fn(R) -> G,
+  latency_of: fn(R) -> u64?,
+) -> [Verdict<G>] {
+  known = reader.framing else return []
+  whole = whole_records(known, reader.unread(), group_of, latency_of)
+  if reader.is_ended { whole + cut_record<G>(leftover(known, reader.unread())) } else { whole }
+}
+
+// The bytes that have to wait for more.
+spec fn unready<R: Shape>(reader: Decoder<R>) -> [u8] {
+  if reader.framing is some(known) { leftover(known, reader.unread()) } else { reader.unread() }
 }

@@ -25,6 +25,7 @@ pub type Decoder<R: Shape> {
 
 pub fn Decoder.new() -> Decoder<R> {
   claim result.entry_count == 0 and not result.is_ended
+  claim result.framing is none and result.unread().size == 0
 
   Decoder {}
 }

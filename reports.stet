@@ -1,11 +1,14 @@
 // Keeps each group's histogram, and the records that couldn't be read.
 
+part report_laws
+
 import unicode
-import ./buckets { Precision }
+import ./buckets { Precision, bounds_of, bucket_count }
 import ./decoder { Entry }
 import ./histogram { Bucket, Histogram, Percent }
 import ./problems { Problem }
 import ./shapes { Shape }
+import ./verdicts { Verdict, latencies_in, problems_in, verdict_on }
 
 // A run of count records in a row that have the same problem. index and offset are the first one's.
 // A trace that's read against the wrong shape can have billions, which a list of each wouldn't
@@ -24,11 +27,13 @@ pub type Report<G: Key + Owned + Copy> {
   // Each record is counted once, in a group or as unreadable.
   claim @record_count == @groups.values().sum(group => group.total) + @unreadable_count
   claim @unreadable_count == @unreadable.sum(run => run.count)
+  claim every _, latencies in @groups { latencies.precision == @precision and latencies.total > 0 }
 
 Report is Equal
 
 pub fn new_report<G: Key + Owned + Copy>(precision: Precision) -> Report<G> {
   claim result.record_count == 0 and result.groups.is_empty()
+  claim result.precision == precision and result.describes([])
 
   Report { precision, record_count: 0, groups: Map(), unreadable: [], unreadable_count: 0 }
 }
@@ -52,6 +57,11 @@ pub fn count_entry<R: Shape, G: Key + Owned + Copy>(
       )
   }
 
+  claim report.precision == old report.precision
+  claim if entry.index == old report.record_count {
+    report.extends(old report, [verdict_on_entry(entry, group_of, latency_of)])
+  }
+
   match entry.outcome {
     :decoded(record) => match latency_of(record) {
       some(latency) => report.add_latency(group_of(record), latency)
@@ -62,11 +72,27 @@ pub fn count_entry<R: Shape, G: Key + Owned + Copy>(
 }
 
 fn Report.add_latency(edit self, take group: G, latency: u64) {
+  claim @extends(old self, [:counted(group, latency)])
+
   @groups.get_or_insert(group, Histogram(@precision)).add(latency)
   @record_count += 1
+  proof {
+    prove every other: G {
+      group == other or identical(@groups.get(other), (old self).groups.get(other))
+    }
+
+    prove every index in 0..bucket_count(@precision) {
+      @count_at(group, index)
+        == (old self).count_at(group, index) + Int(bounds_of(index, @precision).contains(latency))
+    }
+
+    binning_extends(old self, self, group, latency)
+  }
 }
 
 fn Report.add_unreadable(edit self, index: Size, offset: Size, problem: Problem) {
+  claim if index == old @record_count { @extends(old self, [:unreadable(problem)]) }
+
   if edit @unreadable.last() is some(run)
       and run.problem == problem
       and run.index + run.count == index {

@@ -6,13 +6,14 @@ pub module
 must only panic explicitly
 
 import ./buckets
-import ./counting { count_ready, records_in }
+import ./counting { count_chunk, count_end, is_caught_up }
 import ./decoder
 import ./framing { read_header }
 import ./histogram { default_precision }
 import ./problems
 import ./reports { new_report }
 import ./shapes
+import ./verdicts { has_header, latencies_in, verdicts_of }
 
 pub trait Shape = shapes.Shape
 
@@ -41,47 +42,30 @@ pub fn analyze<R: Shape, G: Key + Owned + Copy>(
   latency_of: readonly fn(R) -> u64?,
   precision: Precision = default_precision,
 ) -> Report<G> fails BadHeader {
-  // Only a bad header stops an analysis, and each group gets just the trace's records that are its.
+  spec expected = verdicts_of(trace, group_of, latency_of)
+
+  // Only a bad header stops an analysis.
   claim succeeds == (read_header(trace) succeeds)
+
+  // The report is of the trace's records and no others, at the precision that was asked for.
+  claim if succeeds { result.describes(expected) and result.precision == precision }
   claim if succeeds {
-    every group: G {
-      result.count_in(group)
-        == records_in(group, read_header(trace), trace[8..], group_of, latency_of)
-    }
+    every group: G { result.count_in(group) == latencies_in(expected, group).size }
   }
 
+  proof if trace.size >= 8 { framing.header_stands_alone(trace[..8], trace) }
   var reader = Decoder<R>(), report = new_report<G>(precision), pushed = 0
   while pushed < trace.size {
-    invariant 0 <= pushed <= trace.size and not reader.is_ended
-    invariant if reader.framing is some(known) {
-      read_header(trace) returns found and found == known and every group: G {
-        report.count_in(group)
-            + records_in(group, known, reader.unread() + trace[pushed..], group_of, latency_of)
-          == records_in(group, known, trace[8..], group_of, latency_of)
-      }
-    } else {
-      reader.unread() == trace[..pushed]
-        and pushed < 8
-        and every group: G { report.count_in(group) == 0 }
-    }
+    invariant 0 <= pushed <= trace.size and report.precision == precision
+    invariant is_caught_up(reader, report, trace[..pushed], group_of, latency_of)
 
     piece = trace[pushed..].first_items(piece_size)
-    spec ahead = reader.unread() + trace[pushed..]
-    spec had_header = reader.framing is not none
+    prove trace[..pushed] + piece == trace[..pushed + piece.size]
+    count_chunk(edit reader, edit report, proof_only(trace[..pushed]), piece, group_of, latency_of)
     pushed += piece.size
-    prove had_header or reader.unread() + piece == trace[..pushed]
-    proof if pushed >= 8 { framing.header_stands_alone(trace[..pushed], trace) }
-    reader.push(piece)
-    prove if had_header { reader.unread() + trace[pushed..] == ahead }
-    prove if not had_header and reader.framing is not none {
-      reader.unread() + trace[pushed..] == trace[8..]
-    }
-
-    count_ready(edit reader, edit report, group_of, latency_of)
   }
 
-  reader.end()
-  count_ready(edit reader, edit report, group_of, latency_of)
+  count_end(edit reader, edit report, proof_only(trace), group_of, latency_of)
   report
 }
 
@@ -94,12 +78,14 @@ pub fn analyze_chunks<R: Shape, G: Key + Owned + Copy, E>(
   precision: Precision = default_precision,
 ) -> Report<G> fails BadHeader | E {
   var reader = Decoder<R>(), report = new_report<G>(precision)
+  spec var seen: [u8] = []
   while next_chunk() is some(chunk) {
-    reader.push(chunk)
-    count_ready(edit reader, edit report, group_of, latency_of)
+    invariant is_caught_up(reader, report, seen, group_of, latency_of)
+
+    count_chunk(edit reader, edit report, proof_only(seen), chunk, group_of, latency_of)
+    spec seen = seen + chunk
   }
 
-  reader.end()
-  count_ready(edit reader, edit report, group_of, latency_of)
+  count_end(edit reader, edit report, proof_only(seen), group_of, latency_of)
   report
 }

@@ -24,3 +24,15 @@ stet build --dev -o "$work/example"
 
 "$work/simulate" | "$work/example" > "$work/printed"
 readme_block text | diff - "$work/printed"
+
+# A user's functions may read a port, though the package's claims then say nothing about them.
+cat > src/main.stet <<'END'
+import io
+import perf/tracelat
+
+fn main() {
+  report = tracelat.analyze_chunks(io.read_stdin_chunk, (n: u8) => n, _ => u64.of(Clock.now().ms()))
+  Console.print(report.summary())
+}
+END
+stet prove

@@ -1,0 +1,146 @@
+// What it means for a report to be right about a list of records.
+
+part of reports
+
+// It's the report of exactly these records.
+internal spec fn Report.describes(self, verdicts: [Verdict<G>]) -> Bool {
+  opaque
+
+  claim if result { @record_count == verdicts.size }
+
+  @record_count == verdicts.size and @bins_latencies(verdicts) and @lists_problems(verdicts)
+}
+
+// Each group's histogram holds its records' latencies, and only a group with none is left out.
+spec fn Report.bins_latencies(self, verdicts: [Verdict<G>]) -> Bool {
+  every group: G {
+    match @groups.get(group) {
+      some(histogram) => histogram.holds(latencies_in(verdicts, group))
+      none => latencies_in(verdicts, group).size == 0
+    }
+  }
+}
+
+// Its runs, written out, are the unreadable records in order, each with its own problem.
+spec fn Report.lists_problems(self, verdicts: [Verdict<G>]) -> Bool {
+  listed(@unreadable) == problems_in(verdicts)
+}
+
+spec fn listed(runs: [Unreadable]) -> [(Int, Problem)] {
+  decreases runs.size
+
+  last = runs.last() else return []
+  listed(runs[..runs.size - 1]) + written_out(last.index, last.count, last.problem)
+}
+
+spec fn written_out(first: Int, count: Int, problem: Problem) -> [(Int, Problem)] {
+  decreases count
+
+  if count <= 0 {
+    []
+  } else {
+    written_out(first, count - 1, problem) + [(first + count - 1, problem)]
+  }
+}
+
+pub spec fn verdict_on_entry<R: Shape, G: Key + Owned + Copy>(
+  entry: Entry<R>,
+  group_of: fn(R) -> G,
+  latency_of: fn(R) -> u64?,
+) -> Verdict<G> {
+  match entry.outcome {
+    :decoded(record) => verdict_on(record, group_of, latency_of)
+    :unreadable(problem) => :unreadable(problem)
+  }
+}
+
+// It's an earlier report with these records added, whichever records that one was of.
+internal spec fn Report.extends(self, earlier: Report<G>, added: [Verdict<G>]) -> Bool {
+  opaque
+
+  every start: Verdicts<G> {
+    if earlier.describes(start.list) { @describes(start.list + added) }
+  }
+}
+
+// `every` over this covers lists of any length, and not just those that fit in memory.
+spec data Verdicts<G: Key + Owned + Copy> { list: List<Verdict<G>> }
+
+pub proof fn extension_describes<G: Key + Owned + Copy>(
+  earlier: Report<G>,
+  later: Report<G>,
+  start: [Verdict<G>],
+  added: [Verdict<G>],
+) {
+  require earlier.describes(start), later.extends(earlier, added)
+
+  claim later.describes(start + added)
+
+  unfold later.extends(earlier, added)
+  prove earlier.describes(Verdicts<G> { list: start }.list)
+}
+
+pub proof fn extensions_join<G: Key + Owned + Copy>(
+  first: Report<G>,
+  second: Report<G>,
+  third: Report<G>,
+  added: [Verdict<G>],
+  more: [Verdict<G>],
+) {
+  require second.extends(first, added), third.extends(second, more)
+
+  claim third.extends(first, added + more)
+
+  prove every start: Verdicts<G> {
+    if first.describes(start.list) { third.describes(start.list + (added + more)) }
+  } by {
+    extension_describes(first, second, start.list, added)
+    extension_describes(second, third, start.list + added, more)
+    prove identical(start.list + added + more, start.list + (added + more))
+  }
+
+  unfold third.extends(first, added + more)
+}
+
+// A latency goes into its group's histogram, and everything else but the count stays as it was.
+proof fn binning_extends<G: Key + Owned + Copy>(
+  earlier: Report<G>,
+  later: Report<G>,
+  group: G,
+  latency: u64,
+) {
+  require later.record_count == earlier.record_count + 1 and later.precision == earlier.precision
+  require later.unreadable == earlier.unreadable
+  require every other: G {
+    later.count_in(other) == earlier.count_in(other) + Int(group == other)
+      and every index in 0..bucket_count(later.precision) {
+        later.count_at(other, index)
+          == earlier.count_at(other, index)
+            + Int(group == other and bounds_of(index, later.precision).contains(latency))
+      }
+  }
+
+  claim later.extends(earlier, [:counted(group, latency)])
+
+  prove every start: Verdicts<G> {
+    if earlier.describes(start.list) { later.describes(start.list + [:counted(group, latency)]) }
+  } by {
+    all = start.list + [Verdict<G>.counted(group, latency)]
+    unfold earlier.describes(start.list)
+    prove identical(all[..all.size - 1], start.list)
+    prove problems_in(all) == problems_in(start.list)
+    prove every other: G {
+      latencies_in(all, other)
+        == latencies_in(start.list, other) + if group == other { [latency] } else { [] }
+    }
+
+    prove later.bins_latencies(all)
+    unfold later.describes(all)
+  }
+
+  unfold later.extends(earlier, [:counted(group, latency)])
+}
+
+spec fn Report.count_at(self, group: G, index: Int) -> Int {
+  if @groups.get(group) is some(histogram) { histogram.count_at(index) } else { 0 }
+}
