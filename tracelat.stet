@@ -13,6 +13,7 @@ import ./histogram { default_precision }
 import ./problems
 import ./reports { new_report }
 import ./shapes
+import ./sources { Source }
 import ./verdicts { has_header, latencies_in, verdicts_of }
 
 pub trait Shape = shapes.Shape
@@ -77,15 +78,52 @@ pub fn analyze_chunks<R: Shape, G: Key + Owned + Copy, E>(
   latency_of: readonly fn(R) -> u64?,
   precision: Precision = default_precision,
 ) -> Report<G> fails BadHeader | E {
-  var reader = Decoder<R>(), report = new_report<G>(precision)
-  spec var seen: [u8] = []
-  while next_chunk() is some(chunk) {
-    invariant is_caught_up(reader, report, seen, group_of, latency_of)
+  claim if succeeds { result.precision == precision }
 
-    count_chunk(edit reader, edit report, proof_only(seen), chunk, group_of, latency_of)
-    spec seen = seen + chunk
+  var source = Source()
+  report = analyze_source(edit source, next_chunk, group_of, latency_of, precision)
+
+  // This would be a claim, if one could name a local.
+  prove source.status == :finished
+    and report.describes(verdicts_of(source.received, group_of, latency_of))
+  report
+}
+
+// Does the work of analyze_chunks, with a source whose chunks its claims can name.
+fn analyze_source<R: Shape, G: Key + Owned + Copy, E>(
+  edit source: Source,
+  next_chunk: fn() -> List<u8>? fails E,
+  group_of: readonly fn(R) -> G,
+  latency_of: readonly fn(R) -> u64?,
+  precision: Precision,
+) -> Report<G> fails BadHeader | E {
+  spec was_new = old source.received.size == 0 and old source.status == :reading
+
+  // Only a bad header or a failure of next_chunk stops it before the trace's end.
+  claim if was_new {
+    fails == (source.status == :failed or not has_header(source.received))
   }
 
-  count_end(edit reader, edit report, proof_only(seen), group_of, latency_of)
+  claim if was_new and fails and source.status == :reading { source.received.size >= 8 }
+  claim if succeeds { source.status == :finished and result.precision == precision }
+
+  // The report is of the records in all the chunks, joined, wherever they were cut.
+  claim if was_new and succeeds {
+    result.describes(verdicts_of(source.received, group_of, latency_of))
+  }
+
+  var reader = Decoder<R>(), report = new_report<G>(precision)
+  loop {
+    invariant not reader.is_ended and report.precision == precision
+    invariant if was_new {
+      is_caught_up(reader, report, source.received, group_of, latency_of)
+    }
+
+    seen = source.received
+    chunk = source.next(next_chunk) else break
+    count_chunk(edit reader, edit report, seen, chunk, group_of, latency_of)
+  }
+
+  count_end(edit reader, edit report, source.received, group_of, latency_of)
   report
 }
