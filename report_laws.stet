@@ -15,7 +15,7 @@ internal spec fn Report.describes(self, verdicts: [Verdict<G>]) -> Bool {
 spec fn Report.bins_latencies(self, verdicts: [Verdict<G>]) -> Bool {
   every group: G {
     match @groups.get(group) {
-      some(histogram) => histogram.holds(latencies_in(verdicts, group))
+      some(found) => found.holds(latencies_in(verdicts, group))
       none => latencies_in(verdicts, group).size == 0
     }
   }
@@ -51,6 +51,54 @@ pub spec fn verdict_on_entry<R: Shape, G: Key + Owned + Copy>(
   match entry.outcome {
     :decoded(record) => verdict_on(record, group_of, latency_of)
     :unreadable(problem) => :unreadable(problem)
+  }
+}
+
+// Each of a group's latencies is in a listed bucket, which counts just those between its edges and
+// is no coarser than the report's precision.
+pub proof fn a_groups_buckets_count_its_latencies<G: Key + Owned + Copy>(
+  report: Report<G>,
+  verdicts: [Verdict<G>],
+  group: G,
+) {
+  require report.describes(verdicts), report.groups.has(group)
+
+  spec latencies = latencies_in(verdicts, group)
+  spec used = report.groups[group].buckets()
+
+  claim every latency in latencies {
+    any bucket in used { bucket.low <= latency <= bucket.high }
+  }
+
+  claim every bucket in used {
+    bucket.count == latencies.count(latency => bucket.low <= latency <= bucket.high)
+      and bucket.high - bucket.low <= bucket.low >> report.precision
+  }
+
+  unfold report.describes(verdicts)
+  histogram.buckets_count_their_latencies(report.groups[group], latencies)
+}
+
+// A group that has latencies is in the report, with the percentiles that sorting them finds.
+pub proof fn a_groups_percentile_is_found_by_sorting<G: Key + Owned + Copy>(
+  report: Report<G>,
+  verdicts: [Verdict<G>],
+  group: G,
+  percent: Percent,
+) {
+  spec latencies = latencies_in(verdicts, group)
+  spec rank = max((latencies.size * percent.units + 99_999_999) / 100_000_000, 1)
+
+  // No list that can be sorted is longer.
+  require report.describes(verdicts), 1 <= latencies.size <= 1 << 48
+
+  claim report.groups.get(group) is some(found)
+    and found.percentile(percent) is some(bucket)
+    and bucket.low <= latencies.sorted()[rank - 1] <= bucket.high
+
+  unfold report.describes(verdicts)
+  if report.groups.get(group) is some(found) {
+    histogram.percentile_is_found_by_sorting(found, latencies, latencies.sorted(), percent, rank)
   }
 }
 
@@ -142,5 +190,5 @@ proof fn binning_extends<G: Key + Owned + Copy>(
 }
 
 spec fn Report.count_at(self, group: G, index: Int) -> Int {
-  if @groups.get(group) is some(histogram) { histogram.count_at(index) } else { 0 }
+  if @groups.get(group) is some(found) { found.count_at(index) } else { 0 }
 }
