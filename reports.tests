@@ -53,3 +53,11 @@ test "a summary counts the unreadable records that it doesn't list" {
 
     """
 }
+
+test "a summary lists 20 runs unless it's told otherwise" {
+  runs = each(20, 21)
+  report = report_of(List.filled_by(runs, n => Outcome<u8>.unreadable(:too_short(n, 99))))
+  lines = report.summary().lines().map(line => copy line)
+  expect lines[21] == "  record 19, at byte 190: a length of 19, where the shape needs 99"
+  expect lines[22..] == if runs == 20 { List<Text>() } else { ["  and 1 more"] }
+}

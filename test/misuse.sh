@@ -6,35 +6,52 @@ mkdir -p tmp
 program=tmp/misuse.stet
 trap 'rm -f $program tmp/misuse tmp/misuse.log' EXIT
 
-# Builds a program, given the width of its ticks and its grouping function.
+# Builds a program, given the width of its ticks and its grouping function. $call is how it starts
+# the analysis, and $extra is the type of its last field, with any width in $extra_width.
+extra=u8 extra_width=
 build() {
   cat > $program <<END
 import io
 import tracelat
 
-data Command { opcode: u8, ticks: u32 }
-Command is tracelat.Shape { may build; ticks as $1 }
+data Command { opcode: u8, ticks: u32, extra: $extra }
+Command is tracelat.Shape { may build; ticks as $1$extra_width }
 
 fn main() {
   var seen = List<u8>()
   seen.push(0)
-  report = tracelat.analyze<Command, u8>(io.read("trace"), $2, c => u64(c.ticks))
+  report = tracelat.$call, $2, c => u64(c.ticks))
   Console.print("{report.record_count} {seen.size}")
 }
 END
   stet build $program --dev -o tmp/misuse > tmp/misuse.log 2>&1
 }
 
+accepted() {
+  build "$1" "$2" || { cat tmp/misuse.log; exit 1; }
+}
+
 refused() {
-  if build "$1" "$2"; then echo "this should have been refused: $1, $2"; exit 1; fi
+  if build "$1" "$2"; then echo "this should have been refused: $call, $1, $2, $extra"; exit 1; fi
   grep -q "$3" tmp/misuse.log || { cat tmp/misuse.log; exit 1; }
 }
 
-build 3 'c => c.opcode' || { cat tmp/misuse.log; exit 1; }
+for call in 'analyze_chunks<Command, u8, io.Error>(io.read_stdin_chunk' \
+    'analyze<Command, u8>(io.read("trace")'; do
+  accepted 3 'c => c.opcode'
+  refused 3 'c => { c.ticks = 0; c.opcode }' "error: immutable"
+  refused 3 '(edit c) => { c.ticks = 0; c.opcode }' "error: type-mismatch"
+  refused 3 'c => { seen.push(c.opcode); c.opcode }' "error: capture-edited"
+  refused 3 'c => { io.save("trace", "") catch _ {}; c.opcode }' "error: effect-not-allowed"
+done
 
-refused 3 'c => { c.ticks = 0; c.opcode }' "error: immutable"
-refused 3 '(edit c) => { c.ticks = 0; c.opcode }' "error: type-mismatch"
-refused 3 'c => { seen.push(c.opcode); c.opcode }' "error: capture-edited"
-refused 3 'c => { io.save("trace", "") catch _ {}; c.opcode }' "error: effect-not-allowed"
 refused 5 'c => c.opcode' "The width of ticks is given as 5, but its type takes 1 to 4 bytes"
 refused 0 'c => c.opcode' "The width of ticks is given as 0, but its type takes 1 to 4 bytes"
+
+extra='[u8; 0]'
+refused 3 'c => c.opcode' "An array in a shape needs at least one item"
+
+extra='[u16; 2]' extra_width=', extra as 4'
+accepted 3 'c => c.opcode'
+extra_width=', extra as 3'
+refused 3 'c => c.opcode' "The width of extra is given as 3, but its type takes 4 bytes"
