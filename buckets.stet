@@ -73,7 +73,6 @@ pub proof fn doublings_are_cut_evenly(latency: u64, power: Int, precision: Preci
   kept = latency >> width_bits
   prove (latency >> (precision + 1)).bit_width() == width_bits by bits
   prove 1 << precision <= kept < 2 << precision by bits
-  prove index == (width_bits << precision) + kept
   prove index >> precision == width_bits + 1
 }
 

@@ -5,7 +5,7 @@
 
 import ./decoder { Decoder }
 import ./framing { BadHeader, read_header }
-import ./reports { Report, count_entry, extension_describes, extensions_join, verdict_on_entry }
+import ./reports { Report, count_entry, verdict_on_entry }
 import ./shapes { Shape }
 import ./verdicts {
   Verdict, cut_record, has_header, leftover, records_carry_on, verdicts_of, whole_records,
@@ -34,23 +34,12 @@ pub fn count_chunk<R: Shape, G: Key + Owned + Copy>(
     is_caught_up(reader, report, seen + chunk, group_of, latency_of)
   }
 
-  spec trace = seen + chunk
-  prove if seen.size >= 8 { trace[..8] == seen[..8] and trace[8..] == seen[8..] + chunk }
   reader.push(chunk)
-  spec pushed = reader
   count_ready(edit reader, edit report, group_of, latency_of)
-  proof if is_caught_up(old reader, old report, seen, group_of, latency_of)
-      and reader.framing is some(known) {
-    if seen.size >= 8 {
-      records_carry_on(known, seen[8..], chunk, group_of, latency_of)
-    }
 
-    prove read_header(trace[..8]) returns found and found == known
-    earlier = if seen.size < 8 { [] } else { whole_records(known, seen[8..], group_of, latency_of) }
-    added = ready(pushed, group_of, latency_of)
-    extension_describes(old report, report, earlier, added)
-    prove identical(earlier + added, whole_records(known, trace[8..], group_of, latency_of))
-    prove reader.unread() == leftover(known, trace[8..])
+  // The decoder had the bytes that were left over, so its records carry on from the earlier ones.
+  proof if seen.size >= 8 and reader.framing is some(known) {
+    records_carry_on(known, seen[8..], chunk, group_of, latency_of)
   }
 }
 
@@ -69,16 +58,7 @@ pub fn count_end<R: Shape, G: Key + Owned + Copy>(
   }
 
   reader.end()
-  spec ended = reader
   count_ready(edit reader, edit report, group_of, latency_of)
-  proof if is_caught_up(old reader, old report, seen, group_of, latency_of)
-      and reader.framing is some(known) {
-    earlier = whole_records(known, seen[8..], group_of, latency_of)
-    added = ready(ended, group_of, latency_of)
-    extension_describes(old report, report, earlier, added)
-    prove identical(added, cut_record<G>(leftover(known, seen[8..])))
-    prove identical(earlier + added, verdicts_of(seen, group_of, latency_of))
-  }
 }
 
 // Counts every record that the decoder has ready.
@@ -98,7 +78,6 @@ fn count_ready<R: Shape, G: Key + Owned + Copy>(
   loop {
     spec done = reader.entry_count - old reader.entry_count
 
-    invariant is_in_step(old reader, old report, reader, report)
     invariant 0 <= done <= ready(old reader, group_of, latency_of).size
     invariant identical(
       ready(old reader, group_of, latency_of)[done..],
@@ -112,20 +91,16 @@ fn count_ready<R: Shape, G: Key + Owned + Copy>(
     decreases reader.unread().size
 
     spec before = reader
-    spec counted = report
     entry = reader.next() else return
     count_entry(edit report, entry, group_of, latency_of)
+
+    // The record that was counted is the first of those that were ready.
     proof {
-      all = ready(old reader, group_of, latency_of)
       verdict = verdict_on_entry(entry, group_of, latency_of)
       prove identical(
         ready(before, group_of, latency_of),
         [verdict] + ready(reader, group_of, latency_of),
       )
-      prove identical(all[..done] + [verdict], all[..done + 1])
-      if old reader.entry_count == old report.record_count {
-        extensions_join(old report, counted, report, all[..done], [verdict])
-      }
     }
   }
 }

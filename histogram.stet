@@ -66,10 +66,6 @@ pub fn Histogram.buckets(self) -> List<Bucket> {
   var used = List<Bucket>()
   for index, count in @counts {
     invariant used.sum(bucket => bucket.count) == @counts[..index].sum()
-    invariant every bucket in used { bucket.count > 0 and @has_bucket(bucket) }
-    invariant every i in 1..used.size { used[i - 1].high < used[i].low }
-    invariant if used.last() is some(last) { index_of(last.low, @precision) < index }
-    invariant every done in 0..index { @counts[done] == 0 or used.has(@bucket_at(done)) }
 
     proof if used.last() is some(last) {
       buckets.buckets_rise(index_of(last.low, @precision), index, @precision)

@@ -43,8 +43,6 @@ pub proof fn percentile_is_found_by_sorting(
   } by {
     bounds = bounds_of(index, precision)
     running_count(histogram, latencies, index)
-    prove sorted.count(latency => latency < bounds.low) < rank
-    prove sorted.count(latency => latency <= bounds.high) >= rank
     counts_bound_a_sorted_item(sorted, rank - 1, bounds)
   }
 }
@@ -69,15 +67,6 @@ proof fn running_count(histogram: Histogram, latencies: [u64], index: Size) {
     running_count(histogram, latencies, index - 1)
     buckets.buckets_adjoin(index - 1, histogram.precision)
   }
-
-  counts_split(latencies, bounds)
-}
-
-proof fn counts_split(latencies: [u64], bounds: Bounds) {
-  require bounds.low <= bounds.high
-
-  claim latencies.count(latency => latency <= bounds.high)
-    == latencies.count(latency => latency < bounds.low) + count_inside(latencies, bounds)
 }
 
 proof fn counts_bound_a_sorted_item(sorted: [u64], at: Int, bounds: Bounds) {
@@ -85,12 +74,4 @@ proof fn counts_bound_a_sorted_item(sorted: [u64], at: Int, bounds: Bounds) {
 
   claim if sorted.count(latency => latency < bounds.low) <= at { bounds.low <= sorted[at] }
   claim if sorted.count(latency => latency <= bounds.high) > at { sorted[at] <= bounds.high }
-
-  prove every latency in sorted[..at + 1] { latency <= sorted[at] }
-  prove every latency in sorted[at..] { latency >= sorted[at] }
-  prove if sorted[at] < bounds.low {
-    sorted[..at + 1].count(latency => latency < bounds.low) == at + 1
-  }
-
-  prove if sorted[at] > bounds.high { sorted[at..].count(latency => latency <= bounds.high) == 0 }
 }

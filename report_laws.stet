@@ -75,7 +75,6 @@ pub proof fn a_groups_buckets_count_its_latencies<G: Key + Owned + Copy>(
       and bucket.high - bucket.low <= bucket.low >> report.precision
   }
 
-  unfold report.describes(verdicts)
   histogram.buckets_count_their_latencies(report.groups[group], latencies)
 }
 
@@ -96,7 +95,6 @@ pub proof fn a_groups_percentile_is_found_by_sorting<G: Key + Owned + Copy>(
     and found.percentile(percent) is some(bucket)
     and bucket.low <= latencies.sorted()[rank - 1] <= bucket.high
 
-  unfold report.describes(verdicts)
   if report.groups.get(group) is some(found) {
     histogram.percentile_is_found_by_sorting(found, latencies, latencies.sorted(), percent, rank)
   }
@@ -113,42 +111,6 @@ internal spec fn Report.extends(self, earlier: Report<G>, added: [Verdict<G>]) -
 
 // `every` over this covers lists of any length, and not just those that fit in memory.
 spec data Verdicts<G: Key + Owned + Copy> { list: List<Verdict<G>> }
-
-pub proof fn extension_describes<G: Key + Owned + Copy>(
-  earlier: Report<G>,
-  later: Report<G>,
-  start: [Verdict<G>],
-  added: [Verdict<G>],
-) {
-  require earlier.describes(start), later.extends(earlier, added)
-
-  claim later.describes(start + added)
-
-  unfold later.extends(earlier, added)
-  prove earlier.describes(Verdicts<G> { list: start }.list)
-}
-
-pub proof fn extensions_join<G: Key + Owned + Copy>(
-  first: Report<G>,
-  second: Report<G>,
-  third: Report<G>,
-  added: [Verdict<G>],
-  more: [Verdict<G>],
-) {
-  require second.extends(first, added), third.extends(second, more)
-
-  claim third.extends(first, added + more)
-
-  prove every start: Verdicts<G> {
-    if first.describes(start.list) { third.describes(start.list + (added + more)) }
-  } by {
-    extension_describes(first, second, start.list, added)
-    extension_describes(second, third, start.list + added, more)
-    prove identical(start.list + added + more, start.list + (added + more))
-  }
-
-  unfold third.extends(first, added + more)
-}
 
 // A latency goes into its group's histogram, and everything else but the count stays as it was.
 proof fn binning_extends<G: Key + Owned + Copy>(

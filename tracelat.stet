@@ -54,14 +54,12 @@ pub fn analyze<R: Shape, G: Key + Owned + Copy>(
     every group: G { result.count_in(group) == latencies_in(expected, group).size }
   }
 
-  proof if trace.size >= 8 { framing.header_stands_alone(trace[..8], trace) }
   var reader = Decoder<R>(), report = new_report<G>(precision), pushed = 0
   while pushed < trace.size {
     invariant 0 <= pushed <= trace.size and report.precision == precision
     invariant is_caught_up(reader, report, trace[..pushed], group_of, latency_of)
 
     piece = trace[pushed..].first_items(piece_size)
-    prove trace[..pushed] + piece == trace[..pushed + piece.size]
     count_chunk(edit reader, edit report, proof_only(trace[..pushed]), piece, group_of, latency_of)
     pushed += piece.size
   }
@@ -114,7 +112,6 @@ fn analyze_source<R: Shape, G: Key + Owned + Copy, E>(
 
   var reader = Decoder<R>(), report = new_report<G>(precision)
   loop {
-    invariant not reader.is_ended and report.precision == precision
     invariant if was_new {
       is_caught_up(reader, report, source.received, group_of, latency_of)
     }

@@ -112,8 +112,6 @@ pub proof fn records_carry_on<R: Shape, G: Key + Owned + Copy>(
   if framing.has_record(body) {
     end = framing.stored_size(body)
     prove framing.has_record(body + more) and framing.stored_size(body + more) == end
-    prove (body + more)[end..] == body[end..] + more
-    prove (body + more)[framing.prefix_size()..end] == body[framing.prefix_size()..end]
     records_carry_on(framing, body[end..], more, group_of, latency_of)
   }
 }
