@@ -75,16 +75,31 @@ All numbers are little-endian. A trace starts with a header of 8 bytes.
 In version 1, the records follow back to back. From version 2 on, each has a 2-byte prefix with its length, which doesn't count the prefix.
 
 ## What's proved, and what's tested
-Proved:
+Proved of records:
 - A record that holds the whole shape decodes to the same values, whatever is appended to it.
 - Each record is decoded from the bytes inside its declared length and no others, and the next one starts right after them, wherever the chunks are cut.
-- Every latency is inside exactly one bucket, and adding it to a histogram adds one to that bucket alone.
-- A histogram's bucket counts add up to its total. From `analyze`, each group's total is the number of the trace's records that decode, have a latency and belong to that group.
-- A report's count of records is its groups' totals plus its unreadable records.
-- A percentile is the first bucket in use that brings the running count up to that percent.
+- Each integer type, at each width, gives the number that its bytes hold, with its sign.
+- A header is refused if it's incomplete, doesn't start with `CTRC`, has version 0, or has version 1 and a record size of 0. Any other is accepted.
 
-Those about shapes are proved for a stand-in shape of which nothing else is known. That each field holds the number in its own bytes is proved for the example's shape, and only tested for other kinds of field.
+Proved of histograms:
+- Every latency is inside exactly one bucket, and the buckets' edges follow the rule above.
+- `buckets()` lists the buckets in use, lowest first. Each counts the latencies between its edges, and the counts add up to the total.
+- A percentile's bucket holds the nearest-rank latency that sorting them all would find.
 
-The compiler refuses a grouping function that changes a record, changes a variable outside it or writes a file, and test/misuse.sh checks that it does.
+Proved of the report from `analyze` or `analyze_chunks`:
+- Each group's histogram holds the latencies that your function gave for that group's records and no others, at the precision that you asked for. Only a group with no records is left out.
+- `record_count` is the number of records in the trace, including one that's cut off. It's also the groups' totals plus the unreadable records.
+- The runs in `unreadable` are exactly the records that weren't counted, in order, each with its problem.
+- Neither fails unless the header is bad or `next_chunk` fails, and `analyze_chunks` returns no report until `next_chunk` has returned none.
 
-Only tested, mostly against plain models on generated traces: that the buckets' edges follow the rule above, that the latency which is binned is the one your function gave, that `analyze_chunks` agrees with `analyze`, which records are listed as unreadable and why, which headers are refused, and the summary's text.
+verdicts.stet and `Report.describes` in report_laws.stet say exactly what those claims mean.
+
+Where the proofs stop:
+- They're about calls that return. A count that overflows, or a trace of over 2^56 bytes, is caught at run time and panics.
+- Those that involve a shape are for a stand-in shape of which nothing else is known. That each field is given its own bytes is proved for the two shapes in proved.stet, which have each kind of field, and is only tested for others.
+- They take your functions to give the same answer for the same record, which one that reads the clock doesn't.
+- For `analyze_chunks`, the trace is the chunks that `Source.next` in sources.stet has logged. That it passes on just what `next_chunk` returned, and that `next_chunk` isn't called again after none, is only tested.
+
+The compiler refuses a grouping function that changes a record, changes a variable outside it or writes a file, and a width that can't work. test/misuse.sh checks that it does.
+
+Only tested: the order of the groups, the byte offsets of unreadable records, that neighbors with the same problem share a run, the lengths in `too_short`, and the summary's text. test/importer.sh adds the package to a fresh program, proves its claims there, and checks that the example above prints what's shown.
