@@ -26,6 +26,7 @@
 - Unreadable records in a row that have the same problem are listed as one run.
 - A header is refused if it's incomplete, doesn't start with `CTRC`, has version 0, or has version 1
   and a record size of 0.
+- An empty chunk doesn't end a trace. Only none does, and `next_chunk` isn't called after that.
 - Groups are listed in the order that they first appear, and one with no records isn't listed.
 - The 0th percentile is the lowest bucket in use, and an empty histogram has no percentiles.
 - A summary lists the first 20 runs of unreadable records and counts the rest, unless it's given

@@ -98,7 +98,7 @@ Where the proofs stop:
 - They're about calls that return. A count that overflows, or a trace of over 2^56 bytes, is caught at run time and panics.
 - Those that involve a shape are for a stand-in shape of which nothing else is known. That each field is given its own bytes is proved for the two shapes in proved.stet, which have each kind of field, and is only tested for others.
 - They take your functions to give the same answer for the same record, which one that reads the clock doesn't.
-- For `analyze_chunks`, the trace is the chunks that `Source.next` in sources.stet has logged. That it passes on just what `next_chunk` returned, and that `next_chunk` isn't called again after none, is only tested.
+- For `analyze_chunks`, the trace is the chunks that `Source.next` in sources.stet has logged. That it passes on just what `next_chunk` returned, and that `next_chunk` isn't called again after none, is only tested. When it may fail is proved of `analyze_source`, the one call that it makes.
 
 The compiler refuses a grouping function that changes a record, changes a variable outside it or writes a file, and a width that can't work. test/misuse.sh checks that it does.
 
