@@ -7,8 +7,9 @@ program=tmp/misuse.stet
 trap 'rm -f $program tmp/misuse tmp/misuse.log' EXIT
 
 # Builds a program, given the width of its ticks and its grouping function. $call is how it starts
-# the analysis, and $extra is the type of its last field, with any width in $extra_width.
-extra=u8 extra_width=
+# the analysis, and $extra is the type of its last field, with any width in $extra_width and any
+# declaration in $extra_lines.
+extra=u8 extra_width= extra_lines=
 build() {
   cat > $program <<END
 import io
@@ -16,6 +17,8 @@ import tracelat
 
 data Command { opcode: u8, ticks: u32, extra: $extra }
 Command is tracelat.Shape { may build; ticks as $1$extra_width }
+
+$extra_lines
 
 fn main() {
   var seen = List<u8>()
@@ -32,7 +35,7 @@ accepted() {
 }
 
 refused() {
-  if build "$1" "$2"; then echo "this should have been refused: $call, $1, $2, $extra"; exit 1; fi
+  if build "$1" "$2"; then echo "this should have been refused:"; cat $program; exit 1; fi
   grep -q "$3" tmp/misuse.log || { cat tmp/misuse.log; exit 1; }
 }
 
@@ -55,3 +58,9 @@ extra='[u16; 2]' extra_width=', extra as 4'
 accepted 3 'c => c.opcode'
 extra_width=', extra as 3'
 refused 3 'c => c.opcode' "The width of extra is given as 3, but its type takes 4 bytes"
+
+# A record's fields need all its bytes, so its line can't say that it takes fewer.
+extra=Part extra_width=', extra as 2'
+extra_lines='data Part { a: u16, b: u16 }
+Part is tracelat.Shape { may build; min_width = 2 }'
+refused 3 'c => c.opcode' 'has nothing for `'
