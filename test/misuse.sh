@@ -64,3 +64,28 @@ extra=Part extra_width=', extra as 2'
 extra_lines='data Part { a: u16, b: u16 }
 Part is tracelat.Shape { may build; min_width = 2 }'
 refused 3 'c => c.opcode' 'has nothing for `'
+
+# A width only means something to the load that it was written for. So whatever kind of type a line
+# is for, it can't give either width and keep the package's load.
+extra_width=
+for part in 'data Part { a: u16, b: u16 }' 'type Part = distinct u32' \
+    'type Part = u32 where it > 0'; do
+  for member in width min_width; do
+    for bytes in 0 3 5; do
+      extra_lines="$part
+Part is tracelat.Shape { may build; $member = $bytes }"
+      refused 3 'c => c.opcode' 'has nothing for `'
+    done
+  done
+done
+
+# With a load of its own, it can.
+extra_width=', extra as 2'
+extra_lines='data Part { a: u64 }
+Part is tracelat.Shape {
+  width = 4
+  min_width = 2
+
+  fn load(bytes: [u8]) -> Part? { Part { a: bytes.load_le64_padded() } }
+}'
+accepted 3 'c => c.opcode'
