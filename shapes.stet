@@ -41,6 +41,9 @@ pub proof fn appended_fields_are_skipped<R: Shape>(original: [u8], extended: [u8
 every record of Shape is Shape {
   width = record_width<Self>()
 
+  // This is the default, but a line could replace that and still get this load.
+  min_width = record_width<Self>()
+
   fn load(bytes: [u8]) -> Self? {
     var end = 0
     (Self {
