@@ -76,3 +76,12 @@ test "a decoder keeps only the bytes that it hasn't decoded" {
     expect decoder.next()?.outcome == :decoded(read) and decoder.buffer.size == 5
   }
 }
+
+test "a caller who falls behind isn't slowed by the records that are waiting" {
+  var decoder = Decoder<Command>()
+  decoder.push(fixed_trace(5, []) + List.filled(50_000_000, u8(0)))
+  for _ in 0..100_000 {
+    decoder.push(read.bytes())
+    expect decoder.next() is not none
+  }
+}
