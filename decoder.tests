@@ -85,3 +85,31 @@ test "a caller who falls behind isn't slowed by the records that are waiting" {
     expect decoder.next() is not none
   }
 }
+
+// A caller pushes so many bytes, and then asks for so many records.
+data Turn { bytes: Few, records: Few }
+
+type Few = Int where 0 <= it <= 30
+
+test "any order of calls gives the same records, in linear time and memory" (turns: [Turn]) {
+  trace = prefixed_trace(List.filled_by(6 * turns.size, n => copy (read.bytes() + [9])[..n % 7]))
+  var decoder = Decoder<Command>(), entries = List<Entry<Command>>(), pushed = 0, moved = 0
+  for turn in turns {
+    chunk = trace[pushed..].first_items(turn.bytes)
+    (waiting, size_before) = (decoder.buffer.size - decoder.at, decoder.buffer.size)
+    decoder.push(chunk)
+    pushed += chunk.size
+
+    // Dropping bytes from the buffer's front moves all those that are waiting.
+    if decoder.buffer.size < size_before + chunk.size { moved += waiting }
+    expect moved <= pushed and decoder.buffer.size <= 2 * waiting + chunk.size
+    for _ in 0..turn.records {
+      if decoder.next() is some(entry) { entries.push(entry) }
+    }
+  }
+
+  if pushed < header_size { return }
+  decoder.end()
+  while decoder.next() is some(entry) { entries.push(entry) }
+  expect entries == entries_of(trace[..pushed])
+}
