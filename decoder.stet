@@ -45,8 +45,12 @@ pub fn Decoder.push(edit self, chunk: [u8]) fails BadHeader {
 
   claim @entry_count == old @entry_count and not @is_ended
 
-  @buffer.remove_range(0, @at)
-  @at = 0
+  // Dropping the decoded bytes moves all the others, so it waits until they're half of the buffer.
+  if 2 * @at >= @buffer.size {
+    @buffer.remove_range(0, @at)
+    @at = 0
+  }
+
   @buffer.extend(chunk)
   if @framing is none and @buffer.size >= header_size {
     @framing = read_header(@buffer)
