@@ -63,3 +63,7 @@ test "a percentile's bucket holds what sorting finds" (
 
   expect found is none
 }
+
+test "one slow command doesn't take a count for every bucket below it" {
+  expect histogram_of([1 << 47]).counts.size == 1
+}
