@@ -24,6 +24,9 @@ pub type Histogram {
   claim @counts.size <= bucket_count(@precision)
   claim @total == @counts.sum()
 
+  // However many groups a trace has, their memory can't outgrow its records.
+  claim @counts.size <= @total
+
 Histogram is Equal
 
 pub fn Histogram.new(precision: Precision = default_precision) -> Histogram {
