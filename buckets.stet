@@ -3,8 +3,8 @@
 // With a precision of p, each latency below 2^(p + 1) has a bucket to itself. From there on, each
 // range from one power of two to the next is cut into 2^p buckets of equal width.
 
-// How many bits after a latency's highest one decide its bucket. Each one halves the buckets' width
-// and doubles a histogram's memory, which at 16 can reach 26 MB.
+// How many bits after a latency's highest one decide its bucket. Each one halves the buckets'
+// width.
 pub type Precision = Int where 0 <= it <= 16
 
 // Both edges are inside the bucket, since the last one ends at the largest u64.

@@ -15,14 +15,14 @@ const units_in_whole = 100_000_000
 // How many latencies were from low to high ticks, including both.
 pub data Bucket { low: u64, high: u64, count: Size }
 
-// counts stops at the highest bucket that's in use.
 pub type Histogram {
   pub readonly precision: Precision,
   pub readonly total: Size,
-  counts: List<Size>,
+  // The count of each bucket that's in use, by its index.
+  counts: Map<Size, Size>,
 }
-  claim @counts.size <= bucket_count(@precision)
-  claim @total == @counts.sum()
+  claim every index, count in @counts { index < bucket_count(@precision) and count > 0 }
+  claim @total == @counts.values().sum()
 
   // However many groups a trace has, their memory can't outgrow its records.
   claim @counts.size <= @total
@@ -33,7 +33,7 @@ pub fn Histogram.new(precision: Precision = default_precision) -> Histogram {
   claim result.total == 0 and result.precision == precision
   claim result.holds([])
 
-  Histogram { precision, total: 0, counts: [] }
+  Histogram { precision, total: 0, counts: Map() }
 }
 
 pub fn Histogram.add(edit self, latency: u64) {
@@ -51,9 +51,7 @@ pub fn Histogram.add(edit self, latency: u64) {
     if (old self).holds(earlier) { @holds(earlier + [latency]) }
   }
 
-  index = index_of(latency, @precision)
-  if index >= @counts.size { @counts.grow_to(index + 1, 0) }
-  @counts[index] += 1
+  @counts.get_or_insert(index_of(latency, @precision), 0) += 1
   @total += 1
 }
 
@@ -64,21 +62,29 @@ pub fn Histogram.buckets(self) -> List<Bucket> {
   claim every i in 1..result.size { result[i - 1].high < result[i].low }
 
   // None that's in use is left out.
-  claim every index in 0..@counts.size { @counts[index] == 0 or result.has(@bucket_at(index)) }
+  claim every index, _ in @counts { result.has(@bucket_at(index)) }
 
-  var used = List<Bucket>()
-  for index, count in @counts {
-    invariant used.sum(bucket => bucket.count) == @counts[..index].sum()
-
-    proof if used.last() is some(last) {
-      buckets.buckets_rise(index_of(last.low, @precision), index, @precision)
+  indexes = @counts.keys().sorted()
+  proof {
+    prove @counts.keys().map(index => @count_at(index)) == @counts.values()
+    prove @counts.keys().sum(index => @count_at(index)) == @total
+    permutation_sum(indexes, @counts.keys(), index => @count_at(index))
+    prove every index in indexes { @counts.has(index) }
+    prove every i in 1..indexes.size { indexes[i - 1] < indexes[i] }
+    prove every index in indexes {
+      index_of(bounds_of(index, @precision).low, @precision) == index
+    } by {
+      buckets.only_one_bucket(bounds_of(index, @precision).low, index, @precision)
     }
 
-    proof buckets.only_one_bucket(bounds_of(index, @precision).low, index, @precision)
-    if count > 0 { used.push(@bucket_at(index)) }
+    prove every i in 1..indexes.size {
+      bounds_of(indexes[i - 1], @precision).high < bounds_of(indexes[i], @precision).low
+    } by {
+      buckets.buckets_rise(indexes[i - 1], indexes[i], @precision)
+    }
   }
 
-  used
+  indexes.map(index => @bucket_at(index))
 }
 
 // Returns the bucket of the smallest latency that at least this percent of them don't exceed, which
@@ -86,25 +92,26 @@ pub fn Histogram.buckets(self) -> List<Bucket> {
 pub fn Histogram.percentile(self, percent: Percent) -> Bucket? {
   claim (result is none) == (@total == 0)
   claim if result is some(bucket) {
-    any index in 0..@counts.size {
-      bucket == @bucket_at(index) and @is_percentile(index, percent)
+    any at in 0..@buckets().size {
+      bucket == @buckets()[at] and is_percentile(@buckets(), at, percent)
     }
   }
 
   rank = max(@total.mul_div(percent.units, units_in_whole, :ceiling) else never, 1)
+  used = @buckets()
   var seen = 0
-  for index, count in @counts {
-    invariant seen == @counts[..index].sum() and seen < rank
+  for at, bucket in used {
+    invariant seen == used[..at].sum(earlier => earlier.count) and seen < rank
 
-    seen += count
-    if seen >= rank { return @bucket_at(index) }
+    seen += bucket.count
+    if seen >= rank { return bucket }
   }
 
   none
 }
 
 fn Histogram.bucket_at(self, index: Size) -> Bucket {
-  require index < @counts.size
+  require @counts.has(index)
 
   claim result.count == @count_at(index)
   claim Bounds { low: result.low, high: result.high } == bounds_of(index, @precision)
@@ -133,13 +140,11 @@ spec fn Histogram.has_bucket(self, bucket: Bucket) -> Bool {
     and bucket.count == @count_at(index)
 }
 
-// The bucket is in use, and is the first such one to bring the running count up to the percent.
-spec fn Histogram.is_percentile(self, index: Int, percent: Percent) -> Bool {
-  require 0 <= index < @counts.size
+// The bucket at this position is the first to bring the running count up to the percent.
+spec fn is_percentile(used: [Bucket], at: Int, percent: Percent) -> Bool {
+  require 0 <= at < used.size
 
-  below = @counts[..index].sum()
-  wanted = @total * percent.units
-  @counts[index] > 0
-    and (below + @counts[index]) * 100_000_000 >= wanted
-    and (below == 0 or below * 100_000_000 < wanted)
+  below = used[..at].sum(bucket => bucket.count)
+  wanted = used.sum(bucket => bucket.count) * percent.units
+  (below + used[at].count) * 100_000_000 >= wanted and (below == 0 or below * 100_000_000 < wanted)
 }

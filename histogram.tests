@@ -32,10 +32,7 @@ test "the smallest and largest latencies fit at any precision" {
   expect histogram.percentile(100)?.high == u64.max_value()
 }
 
-// Finer histograms of 64-bit latencies take megabytes each, and the test above has one.
-type Coarse = Precision where it <= 7
-
-test "each bucket counts the latencies between its edges" (latencies: [u64], precision: Coarse) {
+test "each bucket counts the latencies between its edges" (latencies: [u64], precision: Precision) {
   used = histogram_of(latencies, precision).buckets()
   for latency in latencies {
     expect used.count(bucket => bucket.low <= latency <= bucket.high) == 1
@@ -50,7 +47,7 @@ type Permille = Int where 0 <= it <= 1000
 
 test "a percentile's bucket holds what sorting finds" (
   latencies: [u64],
-  precision: Coarse,
+  precision: Precision,
   permille: Permille,
 ) {
   found = histogram_of(latencies, precision).percentile(Percent.units(permille * 100_000))

@@ -36,14 +36,13 @@ pub proof fn percentile_is_found_by_sorting(
   claim histogram.percentile(percent) is some(bucket)
     and bucket.low <= sorted[rank - 1] <= bucket.high
 
-  found = sorted[rank - 1]
-  precision = histogram.precision
-  prove every index in 0..histogram.counts.size {
-    if histogram.is_percentile(index, percent) { bounds_of(index, precision).contains(found) }
+  used = histogram.buckets()
+  buckets_count_their_latencies(histogram, latencies)
+  prove every at in 0..used.size {
+    if is_percentile(used, at, percent) { used[at].low <= sorted[rank - 1] <= used[at].high }
   } by {
-    bounds = bounds_of(index, precision)
-    running_count(histogram, latencies, index)
-    counts_bound_a_sorted_item(sorted, rank - 1, bounds)
+    running_count(used, latencies, at)
+    counts_bound_a_sorted_item(sorted, rank - 1, Bounds { low: used[at].low, high: used[at].high })
   }
 }
 
@@ -54,19 +53,27 @@ spec fn is_ascending(latencies: [u64]) -> Bool {
 }
 
 // The running count, before and after a bucket, is of the latencies below it and up to its end.
-proof fn running_count(histogram: Histogram, latencies: [u64], index: Size) {
-  require histogram.holds(latencies), index < histogram.counts.size
-  decreases index
-
-  spec bounds = bounds_of(index, histogram.precision)
-
-  claim histogram.counts[..index].sum() == latencies.count(latency => latency < bounds.low)
-  claim histogram.counts[..index + 1].sum() == latencies.count(latency => latency <= bounds.high)
-
-  if index > 0 {
-    running_count(histogram, latencies, index - 1)
-    buckets.buckets_adjoin(index - 1, histogram.precision)
+proof fn running_count(used: [Bucket], latencies: [u64], at: Int) {
+  require 0 <= at < used.size
+  require every i in 0..used.size {
+    used[i].low <= used[i].high and every j in i + 1..used.size { used[i].high < used[j].low }
   }
+
+  require every bucket in used {
+    bucket.count == latencies.count(latency => bucket.low <= latency <= bucket.high)
+  }
+
+  require every latency in latencies {
+    any bucket in used { bucket.low <= latency <= bucket.high }
+  }
+
+  decreases at
+
+  claim used[..at].sum(bucket => bucket.count) == latencies.count(latency => latency < used[at].low)
+  claim used[..at + 1].sum(bucket => bucket.count)
+    == latencies.count(latency => latency <= used[at].high)
+
+  if at > 0 { running_count(used, latencies, at - 1) }
 }
 
 proof fn counts_bound_a_sorted_item(sorted: [u64], at: Int, bounds: Bounds) {

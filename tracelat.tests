@@ -119,15 +119,12 @@ data Written { command: Command, length: Length }
 type Length = Int where 0 <= it <= 9
 type ChunkSize = Int where 1 <= it <= 40
 
-// The finer ones take far more memory, and "each precision is kept" has them.
-type Coarse = Precision where it <= 9
-
 test "a report agrees with the commands that were written" (
   written: [Written],
   is_cut_off: Bool,
   chunk_size: ChunkSize,
   cuts: [Length],
-  precision: Coarse,
+  precision: Precision,
 ) {
   var latencies = Map<Kind, List<u64>>(), bad = List<(Int, Problem)>()
   for index, item in written {
