@@ -78,6 +78,7 @@ fn count_ready<R: Shape, G: Key + Owned + Copy>(
   loop {
     spec done = reader.entry_count - old reader.entry_count
 
+    // The records that are done are the first of those that were ready, and the rest still are.
     invariant 0 <= done <= ready(old reader, group_of, latency_of).size
     invariant identical(
       ready(old reader, group_of, latency_of)[done..],

@@ -66,17 +66,21 @@ pub fn Histogram.buckets(self) -> List<Bucket> {
 
   indexes = @counts.keys().sorted()
   proof {
+    // Sorting loses no count.
     prove @counts.keys().map(index => @count_at(index)) == @counts.values()
     prove @counts.keys().sum(index => @count_at(index)) == @total
     permutation_sum(indexes, @counts.keys(), index => @count_at(index))
     prove every index in indexes { @counts.has(index) }
-    prove every i in 1..indexes.size { indexes[i - 1] < indexes[i] }
+
+    // A bucket's low edge leads back to its index.
     prove every index in indexes {
       index_of(bounds_of(index, @precision).low, @precision) == index
     } by {
       buckets.only_one_bucket(bounds_of(index, @precision).low, index, @precision)
     }
 
+    // The indexes rise, so their buckets do.
+    prove every i in 1..indexes.size { indexes[i - 1] < indexes[i] }
     prove every i in 1..indexes.size {
       bounds_of(indexes[i - 1], @precision).high < bounds_of(indexes[i], @precision).low
     } by {
@@ -84,7 +88,11 @@ pub fn Histogram.buckets(self) -> List<Bucket> {
     }
   }
 
-  indexes.map(index => @bucket_at(index))
+  used = indexes.map(index => @bucket_at(index))
+
+  // An importer has no saved proofs, and without this step has a long search for the sum.
+  prove used.map(bucket => bucket.count) == indexes.map(index => @count_at(index))
+  used
 }
 
 // Returns the bucket of the smallest latency that at least this percent of them don't exceed, which
