@@ -45,3 +45,14 @@ pub proof fn each_kind_of_field_is_its_own_bytes(bytes: [u8]) {
       and detailed.reserved[1] == bytes[21]
   }
 }
+
+// An array's first item is loaded apart from the rest, so this has more than one after it.
+pub proof fn each_item_is_its_own_bytes(bytes: [u8]) {
+  require bytes.size >= 6
+
+  claim (decode_record<[Depth; 3]>(bytes) succeeds)
+    == every at in 0..3 { little_endian(bytes[2 * at..2 * at + 2]) < 1024 }
+  claim if decode_record<[Depth; 3]>(bytes) returns depths {
+    every at in 0..3 { depths[at] == little_endian(bytes[2 * at..2 * at + 2]) }
+  }
+}

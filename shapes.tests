@@ -112,6 +112,16 @@ test "a shape can hold another shape, and arrays" {
     == Extended { base: command, reserved: [7, 8], stages: [257, 2] }
 }
 
+data Stage { ticks: u32 }
+Stage is Shape { ticks as 3 }
+
+test "each item of a long array has its own bytes" (bytes: [u8; 15]) {
+  expect decode_record<[u8; 15]>(bytes) == bytes
+  for at, stage in decode_record<[Stage; 5]>(bytes) {
+    expect stage.ticks.le_bytes()[..3] == bytes[3 * at..3 * at + 3]
+  }
+}
+
 type Queue = u32 where it < 300
 data Checked { queue: Queue, others: [Queue; 1], submit: u8, complete: u8 } where submit <= complete
 Checked is Shape { queue as 2 }
@@ -121,6 +131,13 @@ test "a value that breaks a where is refused" {
   expect decode_record<Checked>([44, 1, 0, 0, 0, 0, 5, 5]) fails :invalid_value
   expect decode_record<Checked>([43, 1, 44, 1, 0, 0, 5, 5]) fails :invalid_value
   expect decode_record<Checked>([43, 1, 0, 0, 0, 0, 5, 4]) fails :invalid_value
+}
+
+test "an array is refused if any of its items breaks a where" {
+  var bytes = List.filled(16, u8(0))
+  expect decode_record<[Queue; 4]>(bytes) == [0; 4]
+  bytes[4 * each(0..4) + 1] = 2
+  expect decode_record<[Queue; 4]>(bytes) fails :invalid_value
 }
 
 type Skew = i32 where it >= -200
