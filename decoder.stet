@@ -25,7 +25,7 @@ pub type Decoder<R: Shape> {
 
 pub fn Decoder.new() -> Decoder<R> {
   claim result.entry_count == 0 and not result.is_ended
-  claim result.framing is none and result.unread().size == 0
+  claim result.framing is none and result.unread().size == 0 and result.offset == 0
 
   Decoder {}
 }
@@ -44,6 +44,9 @@ pub fn Decoder.push(edit self, chunk: [u8]) fails BadHeader {
   }
 
   claim @entry_count == old @entry_count and not @is_ended
+
+  // An offset counts every byte that came before it, including the header's.
+  claim @offset + @unread().size == old @offset + pending.size
 
   // Dropping the decoded bytes moves all the others, so it waits until they're half of the buffer.
   if 2 * @at >= @buffer.size {
@@ -64,7 +67,7 @@ pub fn Decoder.end(edit self) fails BadHeader {
   claim if old @framing is not none { succeeds and @framing == old @framing }
   claim if old @framing is none and (old self).unread().size < 8 { fails :cut_off }
   claim if succeeds { @is_ended and @unread() == (old self).unread() }
-  claim @entry_count == old @entry_count
+  claim @entry_count == old @entry_count and @offset == old @offset
 
   if @framing is none { @framing = read_header(@buffer) }
   @is_ended = true

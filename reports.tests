@@ -19,6 +19,15 @@ test "each record goes into its own group's histogram" {
   expect report.record_count == 4 and report.unreadable_count == 1
 }
 
+test "groups are listed in the order that they first appear" (records: [u8]) {
+  var expected = List<u8>()
+  for record in records {
+    if record > 0 { expected.push_unique(record % 10) }
+  }
+
+  expect report_of(records.map(record => Outcome.decoded(record))).groups.keys() == expected
+}
+
 test "only neighbors with the same problem share a run" {
   invalid = Outcome<u8>.unreadable(:invalid_value)
   report = report_of([invalid, invalid, :decoded(5), invalid, :decoded(0), :decoded(0)])
@@ -41,6 +50,12 @@ test "a summary has each group's percentiles, and what couldn't be read" {
       record 5, at byte 50: no latency
 
     """
+}
+
+test "a summary says when the last record is cut off" {
+  expect report_of([:unreadable(:cut_off)])
+    .summary()
+    .ends_with("record 0, at byte 0: cut off by the end of the trace\n")
 }
 
 test "a summary counts the unreadable records that it doesn't list" {

@@ -22,6 +22,7 @@ pub trait Shape: Owned builds {
 // Decodes a record, without its length prefix. Whatever follows the shape's fields is skipped.
 pub fn decode_record<R: Shape>(bytes: [u8]) -> R fails Problem {
   claim (fails :too_short(_, _)) == (bytes.size < R.width)
+  claim if fails :too_short(length, needed) { length == bytes.size and needed == R.width }
 
   if bytes.size < R.width { fail :too_short(bytes.size, R.width) }
   R.load(bytes[..R.width]) else fail :invalid_value
