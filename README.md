@@ -7,7 +7,7 @@ Add it to a program with `stet add DIR perf/tracelat`, where DIR is this folder.
 import io
 import perf/tracelat
 
-// The fields that you care about, in the order that the trace has them.
+// A record's fields in order, from its first up to the last one that you care about.
 data Command { opcode: u8, queue: u16, submit: u64, complete: u64 }
 
 // A field is as wide as its type unless it's given a width here, in bytes.
@@ -59,9 +59,11 @@ To try it with no trace of your own, build the demo and its stand-in simulator:
 
 **Shapes.** A field can be a `u8`, `u16`, `u32`, `u64`, `i8`, `i16`, `i32` or `Int`, an array such as `[u8; 3]` for bytes that you don't use, or another shape. An integer's width can be from 1 byte up to its type's, and any other width stops the build. A record that breaks a `where` on the shape or on a field is reported as unreadable.
 
+Leave no field out before the last one that you declare, or those after it get the wrong bytes. `skip` in the shape's line doesn't pass over bytes: it's for a field that the trace doesn't have. A `Size`, like any type that's declared on `Int`, is read as signed, so use a `u64` for an unsigned field.
+
 **Buckets.** With a precision of p, each latency below 2^(p + 1) has its own bucket, and each doubling after that has 2^p. It can be from 0 to 16, and the default of 7 keeps a bucket's width under 1% of its latencies. A percentile is the bucket of the nearest-rank latency, with no interpolation.
 
-**Counters that wrap.** If ticks are a u32 that wraps around, have `latency_of` return `u64(command.complete -% command.submit)`.
+**Counters that wrap.** If ticks fill a u32 that wraps around, have `latency_of` return `u64(command.complete -% command.submit)`. If they're narrower than their type, wrap at their own width, or a command that spans a wrap gets a huge latency. For the 6 bytes above, that's `(command.complete -% command.submit) % (1 << 48)`.
 
 ## The trace format
 All numbers are little-endian. A trace starts with a header of 8 bytes.

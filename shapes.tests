@@ -149,3 +149,23 @@ test "a sign is kept under a where, and in an array" {
     == Skewed { skew: -200, steps: [-2, 3] }
   expect decode_record<Skewed>([0x37, 0xff, 0, 0, 0, 0]) fails :invalid_value
 }
+
+data Counted { blocks: Size }
+Counted is Shape { blocks as 1 }
+
+test "a field that's declared on Int is signed, even if it can't be negative" {
+  expect decode_record<Counted>([127]).blocks == 127
+  expect decode_record<Counted>([128]) fails :invalid_value
+}
+
+type Tick = distinct u64
+data Annotated { opcode: u8, mark: u8 = 9, submit: Tick }
+
+Annotated is Shape {
+  skip mark
+  submit as 2
+}
+
+test "a skipped field takes no bytes, and a distinct one takes those of the type beneath" {
+  expect decode_record<Annotated>([1, 2, 3]) == Annotated { opcode: 1, mark: 9, submit: 0x0302 }
+}

@@ -84,6 +84,15 @@ test "a tick counter that wraps can be measured across the wrap" {
   expect report.groups[:read].percentile(50)?.low == 10
 }
 
+data Narrow { submit: u64, complete: u64 }
+Narrow is Shape { submit as 6, complete as 6 }
+
+test "a tick counter that's narrower than its type wraps at its own width" {
+  trace = fixed_trace(12, [[0xfa, 0xff, 0xff, 0xff, 0xff, 0xff, 4, 0, 0, 0, 0, 0]])
+  report = analyze(trace, (_: Narrow) => 0, c => (c.complete -% c.submit) % (1 << 48))
+  expect report.groups[0].percentile(50)?.low == 10
+}
+
 test "records may straddle the pieces of a long trace, and the longest may span two" {
   longest = command(:write, 0, 9) + List.filled(65_530, u8(0))
   trace = prefixed_trace(List.filled(20_000, command(:read, 1, 4)) + [longest, longest])
