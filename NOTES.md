@@ -4,6 +4,13 @@
 - **What are the simulator's exact bytes?** SPEC.md gives no layout, so this package defines one:
   an 8-byte header with a version, little-endian numbers, widths in whole bytes, and a 2-byte
   length prefix from version 2 on. It has never been compared with a real simulator's trace.
+- **Should the format let damage be noticed?** It has no checksum, marker or record count, so some
+  damage gives a report that looks right. Zeros at the end of a version 1 trace are counted as
+  commands with opcode 0 and a latency of 0. A bad length prefix, or a second trace joined to the
+  first, can swallow hundreds of records that are never reported.
+- **Should the list of unreadable records have a limit?** SPEC.md asks for the records that couldn't
+  be read, so every run is kept, even by `analyze_chunks`. A 500 MB trace with 4 million runs takes
+  200 MB. With a limit, later runs would be counted but not listed.
 - **Do tick counters wrap?** SPEC.md doesn't say, so the user's own function works out each
   latency, and a record that it gives none for is reported as unreadable.
 
@@ -20,13 +27,14 @@
 - A record that's shorter than the shape is unreadable, and its missing fields get no defaults. To
   read an older trace, declare a shape with just the fields that it has.
 - An array in a shape has at least one item, or the build stops.
+- A shape's line can't give `width` or `min_width` unless it has a `load` of its own.
 - A record that the trace's end cuts off is unreadable, even if all the shape's fields are there.
-- Decoding carries on after an unreadable record, from where its declared length ends. The format
-  has no checksum or marker, so a damaged length prefix misplaces the records after it.
+- Decoding carries on after an unreadable record, from where its declared length ends.
 - Unreadable records in a row that have the same problem are listed as one run.
 - A header is refused if it's incomplete, doesn't start with `CTRC`, has version 0, or has version 1
   and a record size of 0.
 - An empty chunk doesn't end a trace. Only none does, and `next_chunk` isn't called after that.
+- A `Decoder` can be pushed more before its records have been taken, but a push after `end` panics.
 - Groups are listed in the order that they first appear, and one with no records isn't listed.
 - The 0th percentile is the lowest bucket in use, and an empty histogram has no percentiles.
 - A summary lists the first 20 runs of unreadable records and counts the rest, unless it's given

@@ -52,7 +52,7 @@ To try it with no trace of your own, build the demo and its stand-in simulator:
 | Name | What it does |
 |-|-|
 | `analyze(trace, group_of, latency_of, precision)` | Returns a trace's `Report`. It fails only with `BadHeader` |
-| `analyze_chunks(next_chunk, group_of, latency_of, precision)` | The same, for a trace that needn't fit in memory. The demo uses it, and reads about 40 million records (1 GB) a second |
+| `analyze_chunks(next_chunk, group_of, latency_of, precision)` | The same, for a trace that needn't fit in memory. The demo uses it, and reads about 35 million records (850 MB) a second |
 | `Report` | Has a `Histogram` for each of its `groups`, the `unreadable` records, their counts, and `summary()` |
 | `Histogram` | Has `total`, `buckets()` and `percentile(percent)`. A `Bucket` has a `count`, and includes both its `low` and `high` edges |
 | `Decoder<Command>()` | Gives the records themselves. `push` each chunk and then call `end()`. After each of those, call `next()` until it returns none |
@@ -62,6 +62,8 @@ To try it with no trace of your own, build the demo and its stand-in simulator:
 Leave no field out before the last one that you declare, or those after it get the wrong bytes. `skip` in the shape's line doesn't pass over bytes: it's for a field that the trace doesn't have. A `Size`, like any type that's declared on `Int`, is read as signed, so use a `u64` for an unsigned field.
 
 **Buckets.** With a precision of p, each latency below 2^(p + 1) has its own bucket, and each doubling after that has 2^p. It can be from 0 to 16, and the default of 7 keeps a bucket's width under 1% of its latencies. A percentile is the bucket of the nearest-rank latency, with no interpolation.
+
+**Memory.** A report grows with its groups, the buckets that they use, and its runs of unreadable records, which take about 50 bytes each. So to ignore some commands in a long trace, give them a group of their own, and don't have `latency_of` return none for them.
 
 **Counters that wrap.** If ticks fill a u32 that wraps around, have `latency_of` return `u64(command.complete -% command.submit)`. If they're narrower than their type, wrap at their own width, or a command that spans a wrap gets a huge latency. For the 6 bytes above, that's `(command.complete -% command.submit) % (1 << 48)`.
 
@@ -80,6 +82,7 @@ In version 1, the records follow back to back. From version 2 on, each has a 2-b
 Proved of records:
 - A record that holds the whole shape decodes to the same values, whatever is appended to it.
 - Each record is decoded from the bytes inside its declared length and no others, and the next one starts right after them, wherever the chunks are cut.
+- A `Decoder` gives each record's byte offset in the trace, and `too_short` has the record's length and the shape's.
 - Each integer type, at each width, gives the number that its bytes hold, with its sign.
 - A header is refused if it's incomplete, doesn't start with `CTRC`, has version 0, or has version 1 and a record size of 0. Any other is accepted.
 
@@ -87,6 +90,7 @@ Proved of histograms:
 - Every latency is inside exactly one bucket, and the buckets' edges follow the rule above.
 - `buckets()` lists the buckets in use, lowest first. Each counts the latencies between its edges, and the counts add up to the total.
 - A percentile's bucket holds the nearest-rank latency that sorting them all would find.
+- A histogram keeps no more counts than it has latencies.
 
 Proved of the report from `analyze` or `analyze_chunks`:
 - Each group's histogram holds the latencies that your function gave for that group's records and no others, at the precision that you asked for. Only a group with no records is left out.
@@ -98,10 +102,11 @@ verdicts.stet and `Report.describes` in report_laws.stet say exactly what those 
 
 Where the proofs stop:
 - They're about calls that return. A count that overflows, or a trace of over 2^56 bytes, is caught at run time and panics.
-- Those that involve a shape are for a stand-in shape of which nothing else is known. That each field is given its own bytes is proved for the two shapes in proved.stet, which have each kind of field, and is only tested for others.
+- Those that involve a shape are for a stand-in shape of which nothing else is known. That each field is given its own bytes, and that a valid record isn't refused, is proved for the two records and the array in proved.stet, and is only tested for other shapes.
+- Those that involve groups are for groups that are Ints, and for the demo's.
 - They take your functions to give the same answer for the same record, which one that reads the clock doesn't.
-- For `analyze_chunks`, the trace is the chunks that `Source.next` in sources.stet has logged. That it passes on just what `next_chunk` returned, and that `next_chunk` isn't called again after none, is only tested. When it may fail is proved of `analyze_source`, the one call that it makes.
+- For `analyze_chunks`, the trace is the chunks that `Source.next` in sources.stet has logged. That it passes on just what `next_chunk` returned, and that `next_chunk` isn't called again after none, is only tested. When it may fail is proved of `analyze_source`, the one call that it makes. Here `stet prove` covers it only with the demo's shape and functions, and `stet prove deps` in an importer covers it with the stand-in.
 
 The compiler refuses a grouping function that changes a record, changes a variable outside it or writes a file, and a width that can't work. test/misuse.sh checks that it does.
 
-Only tested: the order of the groups, the byte offsets of unreadable records, that neighbors with the same problem share a run, the lengths in `too_short`, and the summary's text. test/importer.sh adds the package to a fresh program, proves its claims there, and checks that the example above prints what's shown.
+Only tested: the order of the groups, that a run of unreadable records has its first one's offset and is never empty, that neighbors with the same problem share a run, that a `Decoder`'s time and memory stay linear, and the text of the summary and the errors. test/importer.sh adds the package to a fresh program, proves its claims there, and checks that the example above prints what's shown.
