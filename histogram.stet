@@ -24,7 +24,7 @@ pub type Histogram {
   claim every index, count in @counts { index < bucket_count(@precision) and count > 0 }
   claim @total == @counts.values().sum()
 
-  // However many groups a trace has, their memory can't outgrow its records.
+  // However many groups a trace has, their memory grows no faster than its records.
   claim @counts.size <= @total
 
 Histogram is Equal
