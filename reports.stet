@@ -15,6 +15,11 @@ import ./verdicts { Verdict, latencies_in, problems_in, verdict_on }
 // hold.
 pub data Unreadable { index: Size, offset: Size, count: Size, problem: Problem }
 
+// The most runs that a report may list. It isn't a Size, so that Int.max_value() can mean all.
+pub type RunLimit = Int where it >= 0
+
+pub const default_max_runs: RunLimit = 1000
+
 pub type Report<G: Key + Owned + Copy> {
   pub readonly precision: Precision,
   // This includes the records that couldn't be read.

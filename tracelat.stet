@@ -11,7 +11,7 @@ import ./decoder
 import ./framing { read_header }
 import ./histogram { default_precision }
 import ./problems
-import ./reports { new_report }
+import ./reports { default_max_runs, new_report }
 import ./shapes
 import ./sources { Source }
 import ./verdicts { has_header, latencies_in, verdicts_of }
@@ -26,6 +26,7 @@ pub type Outcome<R: Shape> = decoder.Outcome<R>
 
 pub type Report<G: Key + Owned + Copy> = reports.Report<G>
 pub type Unreadable = reports.Unreadable
+pub type RunLimit = reports.RunLimit
 pub type Histogram = histogram.Histogram
 pub type Bucket = histogram.Bucket
 pub type Percent = histogram.Percent
@@ -42,6 +43,7 @@ pub fn analyze<R: Shape, G: Key + Owned + Copy>(
   group_of: readonly fn(R) -> G,
   latency_of: readonly fn(R) -> u64?,
   precision: Precision = default_precision,
+  max_runs: RunLimit = default_max_runs,
 ) -> Report<G> fails BadHeader {
   spec expected = verdicts_of(trace, group_of, latency_of)
 
@@ -53,6 +55,9 @@ pub fn analyze<R: Shape, G: Key + Owned + Copy>(
   claim if succeeds {
     every group: G { result.count_in(group) == latencies_in(expected, group).size }
   }
+
+  // However many records are unreadable, it keeps no more runs than were asked for.
+  claim if succeeds { result.unreadable.size <= max_runs }
 
   var reader = Decoder<R>(), report = new_report<G>(precision), pushed = 0
   while pushed < trace.size {
@@ -75,8 +80,11 @@ pub fn analyze_chunks<R: Shape, G: Key + Owned + Copy, E>(
   group_of: readonly fn(R) -> G,
   latency_of: readonly fn(R) -> u64?,
   precision: Precision = default_precision,
+  max_runs: RunLimit = default_max_runs,
 ) -> Report<G> fails BadHeader | E {
-  claim if succeeds { result.precision == precision }
+  claim if succeeds {
+    result.precision == precision and result.unreadable.size <= max_runs
+  }
 
   var source = Source()
   report = analyze_source(edit source, next_chunk, group_of, latency_of, precision)
