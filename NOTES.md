@@ -8,9 +8,6 @@
   damage gives a report that looks right. Zeros at the end of a version 1 trace are counted as
   commands with opcode 0 and a latency of 0. A bad length prefix, or a second trace joined to the
   first, can swallow hundreds of records that are never reported.
-- **Should the list of unreadable records have a limit?** SPEC.md asks for the records that couldn't
-  be read, so every run is kept, even by `analyze_chunks`. A 500 MB trace with 4 million runs takes
-  200 MB. With a limit, later runs would be counted but not listed.
 - **Do tick counters wrap?** SPEC.md doesn't say, so the user's own function works out each
   latency, and a record that it gives none for is reported as unreadable.
 
@@ -22,6 +19,9 @@
 5. My grouping function can't alter the records that it inspects.
 6. No record vanishes: each is either counted in a group or reported as unreadable.
 7. A percentile's bucket holds the latency that I'd find by sorting them all.
+8. The limit on runs changes nothing in a report but how many runs are listed.
+9. The memory that a chunked analysis takes doesn't grow with the number of unreadable records, once
+   the limit is reached.
 
 ## Other rules
 - A record that's shorter than the shape is unreadable, and its missing fields get no defaults. To
@@ -30,7 +30,6 @@
 - A shape's line can't give `width` or `min_width` unless it has a `load` of its own.
 - A record that the trace's end cuts off is unreadable, even if all the shape's fields are there.
 - Decoding carries on after an unreadable record, from where its declared length ends.
-- Unreadable records in a row that have the same problem are listed as one run.
 - A header is refused if it's incomplete, doesn't start with `CTRC`, has version 0, or has version 1
   and a record size of 0.
 - An empty chunk doesn't end a trace. Only none does, and `next_chunk` isn't called after that.

@@ -51,9 +51,9 @@ To try it with no trace of your own, build the demo and its stand-in simulator:
 ## What it offers
 | Name | What it does |
 |-|-|
-| `analyze(trace, group_of, latency_of, precision)` | Returns a trace's `Report`. It fails only with `BadHeader` |
-| `analyze_chunks(next_chunk, group_of, latency_of, precision)` | The same, for a trace that needn't fit in memory. The demo uses it, and reads about 35 million records (850 MB) a second |
-| `Report` | Has a `Histogram` for each of its `groups`, the `unreadable` records, their counts, and `summary()` |
+| `analyze(trace, group_of, latency_of, precision, max_runs)` | Returns a trace's `Report`. It fails only with `BadHeader` |
+| `analyze_chunks(next_chunk, group_of, latency_of, precision, max_runs)` | The same, for a trace that needn't fit in memory. The demo uses it, and reads about 35 million records (850 MB) a second |
+| `Report` | Has a `Histogram` for each of its `groups`, the first runs of `unreadable` records, the counts of all records and of unreadable ones, and `summary()` |
 | `Histogram` | Has `total`, `buckets()` and `percentile(percent)`. A `Bucket` has a `count`, and includes both its `low` and `high` edges |
 | `Decoder<Command>()` | Gives the records themselves. `push` each chunk and then call `end()`. After each of those, call `next()` until it returns none |
 
@@ -63,7 +63,9 @@ Leave no field out before the last one that you declare, or those after it get t
 
 **Buckets.** With a precision of p, each latency below 2^(p + 1) has its own bucket, and each doubling after that has 2^p. It can be from 0 to 16, and the default of 7 keeps a bucket's width under 1% of its latencies. A percentile is the bucket of the nearest-rank latency, with no interpolation.
 
-**Memory.** A report grows with its groups, the buckets that they use, and its runs of unreadable records, which take about 50 bytes each. So to ignore some commands in a long trace, give them a group of their own, and don't have `latency_of` return none for them.
+**Unreadable records.** Those in a row that have the same problem make one run. A report lists the first `max_runs` runs, each of them whole, and only counts the rest. The limit is 1,000 unless you give another, from 0 up, and it changes nothing else in the report. To ignore some commands, give them a group of their own. If `latency_of` returns none for them, they use up the list.
+
+**Memory.** A report grows with its groups, the buckets that they use, and the runs that it lists, which take about 50 bytes each.
 
 **Counters that wrap.** If ticks fill a u32 that wraps around, have `latency_of` return `u64(command.complete -% command.submit)`. If they're narrower than their type, wrap at their own width, or a command that spans a wrap gets a huge latency. For the 6 bytes above, that's `(command.complete -% command.submit) % (1 << 48)`.
 
@@ -95,7 +97,8 @@ Proved of histograms:
 Proved of the report from `analyze` or `analyze_chunks`:
 - Each group's histogram holds the latencies that your function gave for that group's records and no others, at the precision that you asked for. Only a group with no records is left out.
 - `record_count` is the number of records in the trace, including one that's cut off. It's also the groups' totals plus the unreadable records.
-- The runs in `unreadable` are exactly the records that weren't counted, in order, each with its problem.
+- The runs in `unreadable` are exactly the first records that weren't counted in a group, in order, each with its problem. No run is empty, and neighbors with the same problem share one.
+- There are never more than `max_runs` runs. Records are left out only if there are that many, and never from a run that's listed.
 - Neither fails unless the header is bad or `next_chunk` fails, and `analyze_chunks` returns no report until `next_chunk` has returned none.
 
 verdicts.stet and `Report.describes` in report_laws.stet say exactly what those claims mean.
@@ -109,4 +112,4 @@ Where the proofs stop:
 
 The compiler refuses a grouping function that changes a record, changes a variable outside it or writes a file, and a width that can't work. test/misuse.sh checks that it does.
 
-Only tested: the order of the groups, that a run of unreadable records has its first one's offset and is never empty, that neighbors with the same problem share a run, that a `Decoder`'s time and memory stay linear, and the text of the summary and the errors. test/importer.sh adds the package to a fresh program, proves its claims there, and checks that the example above prints what's shown.
+Only tested: the order of the groups, that a run of unreadable records has its first one's offset, that a `Decoder`'s time and memory stay linear, and the text of the summary and the errors. test/importer.sh adds the package to a fresh program, proves its claims there, and checks that the example above prints what's shown.

@@ -5,7 +5,7 @@
 
 import ./decoder { Decoder }
 import ./framing { BadHeader, read_header }
-import ./reports { Report, count_entry, verdict_on_entry }
+import ./reports { Report, RunLimit, count_entry, verdict_on_entry }
 import ./shapes { Shape }
 import ./verdicts {
   Verdict, cut_record, has_header, leftover, records_carry_on, verdicts_of, whole_records,
@@ -20,10 +20,11 @@ pub fn count_chunk<R: Shape, G: Key + Owned + Copy>(
   chunk: [u8],
   group_of: readonly fn(R) -> G,
   latency_of: readonly fn(R) -> u64?,
+  max_runs: RunLimit,
 ) fails BadHeader {
   require not reader.is_ended
 
-  spec was_caught_up = is_caught_up(old reader, old report, seen, group_of, latency_of)
+  spec was_caught_up = is_caught_up(old reader, old report, seen, group_of, latency_of, max_runs)
 
   claim not reader.is_ended and report.precision == old report.precision
   claim if was_caught_up {
@@ -31,11 +32,11 @@ pub fn count_chunk<R: Shape, G: Key + Owned + Copy>(
   }
 
   claim if was_caught_up and succeeds {
-    is_caught_up(reader, report, seen + chunk, group_of, latency_of)
+    is_caught_up(reader, report, seen + chunk, group_of, latency_of, max_runs)
   }
 
   reader.push(chunk)
-  count_ready(edit reader, edit report, group_of, latency_of)
+  count_ready(edit reader, edit report, group_of, latency_of, max_runs)
 
   // The decoder had the bytes that were left over, so its records carry on from the earlier ones.
   proof if seen.size >= 8 and reader.framing is some(known) {
@@ -50,15 +51,16 @@ pub fn count_end<R: Shape, G: Key + Owned + Copy>(
   seen: ProofOnly<List<u8>>,
   group_of: readonly fn(R) -> G,
   latency_of: readonly fn(R) -> u64?,
+  max_runs: RunLimit,
 ) fails BadHeader {
   claim report.precision == old report.precision
-  claim if is_caught_up(old reader, old report, seen, group_of, latency_of) {
+  claim if is_caught_up(old reader, old report, seen, group_of, latency_of, max_runs) {
     succeeds == has_header(seen)
-      and (fails or report.describes(verdicts_of(seen, group_of, latency_of)))
+      and (fails or report.describes(verdicts_of(seen, group_of, latency_of), max_runs))
   }
 
   reader.end()
-  count_ready(edit reader, edit report, group_of, latency_of)
+  count_ready(edit reader, edit report, group_of, latency_of, max_runs)
 }
 
 // Counts every record that the decoder has ready.
@@ -67,9 +69,10 @@ fn count_ready<R: Shape, G: Key + Owned + Copy>(
   edit report: Report<G>,
   group_of: readonly fn(R) -> G,
   latency_of: readonly fn(R) -> u64?,
+  max_runs: RunLimit,
 ) {
   claim if old reader.entry_count == old report.record_count {
-    report.extends(old report, ready(old reader, group_of, latency_of))
+    report.extends(old report, ready(old reader, group_of, latency_of), max_runs)
   }
 
   claim is_in_step(old reader, old report, reader, report)
@@ -85,7 +88,7 @@ fn count_ready<R: Shape, G: Key + Owned + Copy>(
       ready(reader, group_of, latency_of),
     )
     invariant if old reader.entry_count == old report.record_count {
-      report.extends(old report, ready(old reader, group_of, latency_of)[..done])
+      report.extends(old report, ready(old reader, group_of, latency_of)[..done], max_runs)
     }
 
     invariant reader.is_ended or unready(reader) == unready(old reader)
@@ -93,7 +96,7 @@ fn count_ready<R: Shape, G: Key + Owned + Copy>(
 
     spec before = reader
     entry = reader.next() else return
-    count_entry(edit report, entry, group_of, latency_of)
+    count_entry(edit report, entry, group_of, latency_of, max_runs)
 
     // The record that was counted is the first of those that were ready.
     proof {
@@ -126,16 +129,17 @@ pub spec fn is_caught_up<R: Shape, G: Key + Owned + Copy>(
   seen: [u8],
   group_of: fn(R) -> G,
   latency_of: fn(R) -> u64?,
+  max_runs: RunLimit,
 ) -> Bool {
   if reader.is_ended or reader.entry_count != report.record_count { return false }
-  known =
-    reader.framing else return seen.size < 8 and reader.unread() == seen and report.describes([])
+  known = reader.framing
+    else return seen.size < 8 and reader.unread() == seen and report.describes([], max_runs)
 
   seen.size >= 8
     and read_header(seen[..8]) returns found
     and found == known
     and reader.unread() == leftover(known, seen[8..])
-    and report.describes(whole_records(known, seen[8..], group_of, latency_of))
+    and report.describes(whole_records(known, seen[8..], group_of, latency_of), max_runs)
 }
 
 // The verdicts on the records that a decoder can give without more bytes.

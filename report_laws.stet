@@ -2,13 +2,18 @@
 
 part of reports
 
-// It's the report of exactly these records.
-internal spec fn Report.describes(self, verdicts: [Verdict<G>]) -> Bool {
+// It's the report of exactly these records, with this limit on the runs that it lists.
+internal spec fn Report.describes(self, verdicts: [Verdict<G>], max_runs: RunLimit) -> Bool {
   opaque
 
-  claim if result { @record_count == verdicts.size }
+  claim if result {
+    @record_count == verdicts.size and @unreadable.size <= max_runs
+  }
 
-  @record_count == verdicts.size and @bins_latencies(verdicts) and @lists_problems(verdicts)
+  @record_count == verdicts.size
+    and @bins_latencies(verdicts)
+    and @counts_problems(problems_in(verdicts))
+    and @lists_problems(problems_in(verdicts), max_runs)
 }
 
 // Each group's histogram holds its records' latencies, and only a group with none is left out.
@@ -21,9 +26,24 @@ spec fn Report.bins_latencies(self, verdicts: [Verdict<G>]) -> Bool {
   }
 }
 
-// Its runs, written out, are the unreadable records in order, each with its own problem.
-spec fn Report.lists_problems(self, verdicts: [Verdict<G>]) -> Bool {
-  listed(@unreadable) == problems_in(verdicts)
+// It counts every unreadable record, listed or not.
+spec fn Report.counts_problems(self, problems: [(Int, Problem)]) -> Bool {
+  @unreadable_count == problems.size
+}
+
+// Its runs, written out, are the first unreadable records in order, each with its own problem. They
+// stop early only at the limit, and never partway through a run.
+spec fn Report.lists_problems(self, problems: [(Int, Problem)], max_runs: RunLimit) -> Bool {
+  kept = listed(@unreadable)
+  if @unreadable.size > max_runs or not kept.is_prefix_of(problems) { return false }
+  (index, problem) = problems.get(kept.size) else return true
+  @unreadable.size == max_runs
+    and not (@unreadable.last() is some(last) and continues(last, index, problem))
+}
+
+// The record at this index comes straight after the run, and has the same problem.
+spec fn continues(run: Unreadable, index: Int, problem: Problem) -> Bool {
+  index == run.index + run.count and problem == run.problem
 }
 
 spec fn listed(runs: [Unreadable]) -> [(Int, Problem)] {
@@ -59,9 +79,10 @@ pub spec fn verdict_on_entry<R: Shape, G: Key + Owned + Copy>(
 pub proof fn a_groups_buckets_count_its_latencies<G: Key + Owned + Copy>(
   report: Report<G>,
   verdicts: [Verdict<G>],
+  max_runs: RunLimit,
   group: G,
 ) {
-  require report.describes(verdicts), report.groups.has(group)
+  require report.describes(verdicts, max_runs), report.groups.has(group)
 
   spec latencies = latencies_in(verdicts, group)
   spec used = report.groups[group].buckets()
@@ -82,6 +103,7 @@ pub proof fn a_groups_buckets_count_its_latencies<G: Key + Owned + Copy>(
 pub proof fn a_groups_percentile_is_found_by_sorting<G: Key + Owned + Copy>(
   report: Report<G>,
   verdicts: [Verdict<G>],
+  max_runs: RunLimit,
   group: G,
   percent: Percent,
 ) {
@@ -89,7 +111,7 @@ pub proof fn a_groups_percentile_is_found_by_sorting<G: Key + Owned + Copy>(
   spec rank = max((latencies.size * percent.units + 99_999_999) / 100_000_000, 1)
 
   // No list that can be sorted is longer.
-  require report.describes(verdicts), 1 <= latencies.size <= 1 << 48
+  require report.describes(verdicts, max_runs), 1 <= latencies.size <= 1 << 48
 
   claim report.groups.get(group) is some(found)
     and found.percentile(percent) is some(bucket)
@@ -101,11 +123,16 @@ pub proof fn a_groups_percentile_is_found_by_sorting<G: Key + Owned + Copy>(
 }
 
 // It's an earlier report with these records added, whichever records that one was of.
-internal spec fn Report.extends(self, earlier: Report<G>, added: [Verdict<G>]) -> Bool {
+internal spec fn Report.extends(
+  self,
+  earlier: Report<G>,
+  added: [Verdict<G>],
+  max_runs: RunLimit,
+) -> Bool {
   opaque
 
   every start: Verdicts<G> {
-    if earlier.describes(start.list) { @describes(start.list + added) }
+    if earlier.describes(start.list, max_runs) { @describes(start.list + added, max_runs) }
   }
 }
 
@@ -118,9 +145,11 @@ proof fn binning_extends<G: Key + Owned + Copy>(
   later: Report<G>,
   group: G,
   latency: u64,
+  max_runs: RunLimit,
 ) {
   require later.record_count == earlier.record_count + 1 and later.precision == earlier.precision
   require later.unreadable == earlier.unreadable
+    and later.unreadable_count == earlier.unreadable_count
   require every other: G {
     later.count_in(other) == earlier.count_in(other) + Int(group == other)
       and every index in 0..bucket_count(later.precision) {
@@ -130,13 +159,15 @@ proof fn binning_extends<G: Key + Owned + Copy>(
       }
   }
 
-  claim later.extends(earlier, [:counted(group, latency)])
+  claim later.extends(earlier, [:counted(group, latency)], max_runs)
 
   prove every start: Verdicts<G> {
-    if earlier.describes(start.list) { later.describes(start.list + [:counted(group, latency)]) }
+    if earlier.describes(start.list, max_runs) {
+      later.describes(start.list + [:counted(group, latency)], max_runs)
+    }
   } by {
     all = start.list + [Verdict<G>.counted(group, latency)]
-    unfold earlier.describes(start.list)
+    unfold earlier.describes(start.list, max_runs)
     prove identical(all[..all.size - 1], start.list)
     prove problems_in(all) == problems_in(start.list)
     prove every other: G {
@@ -145,10 +176,60 @@ proof fn binning_extends<G: Key + Owned + Copy>(
     }
 
     prove later.bins_latencies(all)
-    unfold later.describes(all)
+    unfold later.describes(all, max_runs)
   }
 
-  unfold later.extends(earlier, [:counted(group, latency)])
+  unfold later.extends(earlier, [:counted(group, latency)], max_runs)
+}
+
+// An unreadable record is counted, and is listed if it continues the last run or there's room for
+// another. Everything else stays as it was.
+proof fn listing_extends<G: Key + Owned + Copy>(
+  earlier: Report<G>,
+  later: Report<G>,
+  problem: Problem,
+  max_runs: RunLimit,
+) {
+  spec index = earlier.record_count
+  spec is_continued = earlier.unreadable.last() is some(last) and continues(last, index, problem)
+
+  require later.record_count == index + 1 and identical(later.groups, earlier.groups)
+  require later.unreadable_count == earlier.unreadable_count + 1
+  require if is_continued or earlier.unreadable.size < max_runs {
+    listed(later.unreadable) == listed(earlier.unreadable) + [(index, problem)]
+      and later.unreadable.size == earlier.unreadable.size + Int(not is_continued)
+  } else {
+    later.unreadable == earlier.unreadable
+  }
+
+  claim later.extends(earlier, [:unreadable(problem)], max_runs)
+
+  prove every start: Verdicts<G> {
+    if earlier.describes(start.list, max_runs) {
+      later.describes(start.list + [:unreadable(problem)], max_runs)
+    }
+  } by {
+    all = start.list + [Verdict<G>.unreadable(problem)]
+    problems = problems_in(start.list)
+    kept = listed(earlier.unreadable)
+    unfold earlier.describes(start.list, max_runs)
+    prove identical(all[..all.size - 1], start.list)
+    prove problems_in(all) == problems + [(index, problem)]
+    prove every group: G { latencies_in(all, group) == latencies_in(start.list, group) }
+    prove later.bins_latencies(all)
+
+    // Once a record has been left out, it lies between the last run and any later record.
+    if earlier.unreadable.last() is some(last) and kept.size < problems.size {
+      prove kept.size > 0 and kept[kept.size - 1].0 == last.index + last.count - 1
+      prove problems[kept.size - 1].0 < problems[kept.size].0 < index
+      prove not is_continued
+    }
+
+    prove later.lists_problems(problems_in(all), max_runs)
+    unfold later.describes(all, max_runs)
+  }
+
+  unfold later.extends(earlier, [:unreadable(problem)], max_runs)
 }
 
 spec fn Report.count_at(self, group: G, index: Int) -> Int {

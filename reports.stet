@@ -1,4 +1,4 @@
-// Keeps each group's histogram, and the records that couldn't be read.
+// Keeps each group's histogram, and counts and lists the records that couldn't be read.
 
 part report_laws
 
@@ -20,25 +20,37 @@ pub type RunLimit = Int where it >= 0
 
 pub const default_max_runs: RunLimit = 1000
 
+// It doesn't hold its RunLimit, so that reports which list the same runs are equal.
 pub type Report<G: Key + Owned + Copy> {
   pub readonly precision: Precision,
   // This includes the records that couldn't be read.
   pub readonly record_count: Size,
   // In the order that they first appear in the trace.
   pub readonly groups: Map<G, Histogram>,
+  // Only the first runs, up to the limit, but each of them whole.
   pub readonly unreadable: List<Unreadable>,
+  // This includes the records that aren't listed.
   pub readonly unreadable_count: Size,
 }
   // Each record is counted once, in a group or as unreadable.
   claim @record_count == @groups.values().sum(group => group.total) + @unreadable_count
-  claim @unreadable_count == @unreadable.sum(run => run.count)
+  claim @unreadable_count >= @unreadable.sum(run => run.count)
+
+  // Each run counts against the limit, so none is empty, and none could be joined to the one
+  // before.
+  claim every run in @unreadable { run.count > 0 }
+  claim every at in 1..@unreadable.size {
+    not continues(@unreadable[at - 1], @unreadable[at].index, @unreadable[at].problem)
+  }
+
   claim every _, latencies in @groups { latencies.precision == @precision and latencies.total > 0 }
 
 Report is Equal
 
 pub fn new_report<G: Key + Owned + Copy>(precision: Precision) -> Report<G> {
   claim result.record_count == 0 and result.groups.is_empty()
-  claim result.precision == precision and result.describes([])
+  claim result.precision == precision
+  claim every max_runs: RunLimit { result.describes([], max_runs) }
 
   Report { precision, record_count: 0, groups: Map(), unreadable: [], unreadable_count: 0 }
 }
@@ -49,6 +61,7 @@ pub fn count_entry<R: Shape, G: Key + Owned + Copy>(
   entry: Entry<R>,
   group_of: readonly fn(R) -> G,
   latency_of: readonly fn(R) -> u64?,
+  max_runs: RunLimit,
 ) {
   claim report.record_count == old report.record_count + 1
 
@@ -64,20 +77,20 @@ pub fn count_entry<R: Shape, G: Key + Owned + Copy>(
 
   claim report.precision == old report.precision
   claim if entry.index == old report.record_count {
-    report.extends(old report, [verdict_on_entry(entry, group_of, latency_of)])
+    report.extends(old report, [verdict_on_entry(entry, group_of, latency_of)], max_runs)
   }
 
   match entry.outcome {
     :decoded(record) => match latency_of(record) {
       some(latency) => report.add_latency(group_of(record), latency)
-      none => report.add_unreadable(entry.index, entry.offset, :no_latency)
+      none => report.add_unreadable(entry.index, entry.offset, :no_latency, max_runs)
     }
-    :unreadable(problem) => report.add_unreadable(entry.index, entry.offset, problem)
+    :unreadable(problem) => report.add_unreadable(entry.index, entry.offset, problem, max_runs)
   }
 }
 
 fn Report.add_latency(edit self, take group: G, latency: u64) {
-  claim @extends(old self, [:counted(group, latency)])
+  claim every max_runs: RunLimit { @extends(old self, [:counted(group, latency)], max_runs) }
 
   @groups.get_or_insert(group, Histogram(@precision)).add(latency)
   @record_count += 1
@@ -91,23 +104,32 @@ fn Report.add_latency(edit self, take group: G, latency: u64) {
         == (old self).count_at(group, index) + Int(bounds_of(index, @precision).contains(latency))
     }
 
-    binning_extends(old self, self, group, latency)
+    prove every max_runs: RunLimit { @extends(old self, [:counted(group, latency)], max_runs) } by {
+      binning_extends(old self, self, group, latency, max_runs)
+    }
   }
 }
 
-fn Report.add_unreadable(edit self, index: Size, offset: Size, problem: Problem) {
-  claim if index == old @record_count { @extends(old self, [:unreadable(problem)]) }
+fn Report.add_unreadable(
+  edit self,
+  index: Size,
+  offset: Size,
+  problem: Problem,
+  max_runs: RunLimit,
+) {
+  claim if index == old @record_count { @extends(old self, [:unreadable(problem)], max_runs) }
 
   if edit @unreadable.last() is some(run)
       and run.problem == problem
       and run.index + run.count == index {
     run.count += 1
-  } else {
+  } else if @unreadable.size < max_runs {
     @unreadable.push(Unreadable { index, offset, count: 1, problem })
   }
 
   @unreadable_count += 1
   @record_count += 1
+  proof if index == old @record_count { listing_extends(old self, self, problem, max_runs) }
 }
 
 // Returns how many records were decoded into a group.
@@ -140,7 +162,7 @@ pub fn Report.summary<G: Key + Owned + Copy + Shown>(
   text.add("{@unreadable_count} of {@record_count} records couldn't be read\n")
   var unlisted = @unreadable_count
   for at, run in @unreadable.first_items(max_runs) {
-    invariant unlisted == @unreadable[at..].sum(later => later.count)
+    invariant unlisted >= @unreadable[at..].sum(later => later.count)
 
     text.add("  {run}\n")
     unlisted -= run.count

@@ -5,7 +5,13 @@ fn report_of(outcomes: [Outcome<u8>]) -> Report<u8> {
   var report = new_report<u8>(precision: 2)
   for index, outcome in outcomes {
     entry = Entry { index, offset: 10 * index, outcome }
-    count_entry(edit report, entry, n => n % 10, n => if n == 0 { none } else { u64(n) })
+    count_entry(
+      edit report,
+      entry,
+      n => n % 10,
+      n => if n == 0 { none } else { u64(n) },
+      default_max_runs,
+    )
   }
 
   report

@@ -37,7 +37,8 @@ pub type Precision = buckets.Precision
 const piece_size = 1 << 16
 
 // Decodes a trace against the shape R, and bins each record's latency in its group's histogram. A
-// record that latency_of gives none for is reported as unreadable.
+// record that latency_of gives none for is reported as unreadable. All unreadable records are
+// counted, but only their first max_runs runs are listed.
 pub fn analyze<R: Shape, G: Key + Owned + Copy>(
   trace: [u8],
   group_of: readonly fn(R) -> G,
@@ -51,7 +52,10 @@ pub fn analyze<R: Shape, G: Key + Owned + Copy>(
   claim succeeds == (read_header(trace) succeeds)
 
   // The report is of the trace's records and no others, at the precision that was asked for.
-  claim if succeeds { result.describes(expected) and result.precision == precision }
+  claim if succeeds {
+    result.describes(expected, max_runs) and result.precision == precision
+  }
+
   claim if succeeds {
     every group: G { result.count_in(group) == latencies_in(expected, group).size }
   }
@@ -62,14 +66,22 @@ pub fn analyze<R: Shape, G: Key + Owned + Copy>(
   var reader = Decoder<R>(), report = new_report<G>(precision), pushed = 0
   while pushed < trace.size {
     invariant 0 <= pushed <= trace.size and report.precision == precision
-    invariant is_caught_up(reader, report, trace[..pushed], group_of, latency_of)
+    invariant is_caught_up(reader, report, trace[..pushed], group_of, latency_of, max_runs)
 
     piece = trace[pushed..].first_items(piece_size)
-    count_chunk(edit reader, edit report, proof_only(trace[..pushed]), piece, group_of, latency_of)
+    count_chunk(
+      edit reader,
+      edit report,
+      proof_only(trace[..pushed]),
+      piece,
+      group_of,
+      latency_of,
+      max_runs,
+    )
     pushed += piece.size
   }
 
-  count_end(edit reader, edit report, proof_only(trace), group_of, latency_of)
+  count_end(edit reader, edit report, proof_only(trace), group_of, latency_of, max_runs)
   report
 }
 
@@ -87,11 +99,11 @@ pub fn analyze_chunks<R: Shape, G: Key + Owned + Copy, E>(
   }
 
   var source = Source()
-  report = analyze_source(edit source, next_chunk, group_of, latency_of, precision)
+  report = analyze_source(edit source, next_chunk, group_of, latency_of, precision, max_runs)
 
   // This would be a claim, if one could name a local.
   prove source.status == :finished
-    and report.describes(verdicts_of(source.received, group_of, latency_of))
+    and report.describes(verdicts_of(source.received, group_of, latency_of), max_runs)
   report
 }
 
@@ -102,6 +114,7 @@ fn analyze_source<R: Shape, G: Key + Owned + Copy, E>(
   group_of: readonly fn(R) -> G,
   latency_of: readonly fn(R) -> u64?,
   precision: Precision,
+  max_runs: RunLimit,
 ) -> Report<G> fails BadHeader | E {
   spec was_new = old source.received.size == 0 and old source.status == :reading
 
@@ -115,20 +128,20 @@ fn analyze_source<R: Shape, G: Key + Owned + Copy, E>(
 
   // The report is of the records in all the chunks, joined, wherever they were cut.
   claim if was_new and succeeds {
-    result.describes(verdicts_of(source.received, group_of, latency_of))
+    result.describes(verdicts_of(source.received, group_of, latency_of), max_runs)
   }
 
   var reader = Decoder<R>(), report = new_report<G>(precision)
   loop {
     invariant if was_new {
-      is_caught_up(reader, report, source.received, group_of, latency_of)
+      is_caught_up(reader, report, source.received, group_of, latency_of, max_runs)
     }
 
     seen = source.received
     chunk = source.next(next_chunk) else break
-    count_chunk(edit reader, edit report, seen, chunk, group_of, latency_of)
+    count_chunk(edit reader, edit report, seen, chunk, group_of, latency_of, max_runs)
   }
 
-  count_end(edit reader, edit report, source.received, group_of, latency_of)
+  count_end(edit reader, edit report, source.received, group_of, latency_of, max_runs)
   report
 }

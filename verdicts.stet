@@ -85,6 +85,9 @@ pub spec fn latencies_in<G: Key + Owned + Copy>(verdicts: [Verdict<G>], group: G
 pub spec fn problems_in<G: Key + Owned + Copy>(verdicts: [Verdict<G>]) -> [(Int, Problem)] {
   decreases verdicts.size
 
+  claim every at in 0..result.size { result[at].0 < verdicts.size }
+  claim every at in 1..result.size { result[at - 1].0 < result[at].0 }
+
   last = verdicts.last() else return []
   earlier = problems_in(verdicts[..verdicts.size - 1])
   if last is :unreadable(problem) { earlier + [(verdicts.size - 1, problem)] } else { earlier }
