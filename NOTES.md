@@ -17,7 +17,8 @@
 3. Every latency lands in exactly one bucket, whose bounds contain it.
 4. Each group's bucket counts add up to the number of records decoded into it.
 5. My grouping function can't alter the records that it inspects.
-6. No record vanishes: each is either counted in a group or reported as unreadable.
+6. No record vanishes, whatever the limit on runs: each is counted either in one group or under one
+   kind of problem, which is its own.
 7. A percentile's bucket holds the latency that I'd find by sorting them all.
 8. The limit on runs changes nothing in a report but how many runs are listed.
 9. The memory that a chunked analysis takes doesn't grow with the number of unreadable records, once

@@ -54,6 +54,7 @@ To try it with no trace of your own, build the demo and its stand-in simulator:
 | `analyze(trace, group_of, latency_of, precision, max_runs)` | Returns a trace's `Report`. It fails only with `BadHeader` |
 | `analyze_chunks(next_chunk, group_of, latency_of, precision, max_runs)` | The same, for a trace that needn't fit in memory. The demo uses it, and reads about 35 million records (850 MB) a second |
 | `Report` | Has a `Histogram` for each of its `groups`, the first runs of `unreadable` records, the counts of all records and of unreadable ones, and `summary()` |
+| `Report.count_unreadable(kind)` | Counts the unreadable records of one `ProblemKind`, listed or not: `:too_short` (whatever the length), `:invalid_value`, `:cut_off` or `:no_latency` |
 | `Histogram` | Has `total`, `buckets()` and `percentile(percent)`. A `Bucket` has a `count`, and includes both its `low` and `high` edges |
 | `Decoder<Command>()` | Gives the records themselves. `push` each chunk and then call `end()`. After each of those, call `next()` until it returns none |
 
@@ -97,6 +98,7 @@ Proved of histograms:
 Proved of the report from `analyze` or `analyze_chunks`:
 - Each group's histogram holds the latencies that your function gave for that group's records and no others, at the precision that you asked for. Only a group with no records is left out.
 - `record_count` is the number of records in the trace, including one that's cut off. It's also the groups' totals plus the unreadable records.
+- Whatever the limit, each record that isn't in a group is counted in `unreadable_count`, and under its own kind of problem and no other.
 - The runs in `unreadable` are exactly the first records that weren't counted in a group, in order, each with its problem. No run is empty, and neighbors with the same problem share one.
 - There are never more than `max_runs` runs. Records are left out only if there are that many, and never from a run that's listed.
 - Neither fails unless the header is bad or `next_chunk` fails, and `analyze_chunks` returns no report until `next_chunk` has returned none.

@@ -10,6 +10,23 @@ pub type Problem =
   // submitted.
   | no_latency
 
+// A Problem without its details. A summary gives the kinds in this order, and in these words.
+pub table ProblemKind | words: Str {
+  too_short           | "too short"
+  invalid_value       | "invalid value"
+  cut_off             | "cut off"
+  no_latency          | "no latency"
+}
+
+internal fn Problem.kind(self) -> ProblemKind {
+  match self {
+    :too_short(..) => :too_short
+    :invalid_value => :invalid_value
+    :cut_off => :cut_off
+    :no_latency => :no_latency
+  }
+}
+
 Problem is Shown {
   fn text(self) -> Text {
     match self {

@@ -26,9 +26,13 @@ spec fn Report.bins_latencies(self, verdicts: [Verdict<G>]) -> Bool {
   }
 }
 
-// It counts every unreadable record, listed or not.
+// It counts every unreadable record under its own kind of problem, listed or not.
 spec fn Report.counts_problems(self, problems: [(Int, Problem)]) -> Bool {
   @unreadable_count == problems.size
+    and @count_unreadable(:too_short) == problems.count(found => found.1 is :too_short(..))
+    and @count_unreadable(:invalid_value) == problems.count(found => found.1 is :invalid_value)
+    and @count_unreadable(:cut_off) == problems.count(found => found.1 is :cut_off)
+    and @count_unreadable(:no_latency) == problems.count(found => found.1 is :no_latency)
 }
 
 // Its runs, written out, are the first unreadable records in order, each with its own problem. They
@@ -150,6 +154,7 @@ proof fn binning_extends<G: Key + Owned + Copy>(
   require later.record_count == earlier.record_count + 1 and later.precision == earlier.precision
   require later.unreadable == earlier.unreadable
     and later.unreadable_count == earlier.unreadable_count
+    and later.kind_counts == earlier.kind_counts
   require every other: G {
     later.count_in(other) == earlier.count_in(other) + Int(group == other)
       and every index in 0..bucket_count(later.precision) {
@@ -195,6 +200,10 @@ proof fn listing_extends<G: Key + Owned + Copy>(
 
   require later.record_count == index + 1 and identical(later.groups, earlier.groups)
   require later.unreadable_count == earlier.unreadable_count + 1
+  require every kind: ProblemKind {
+    later.count_unreadable(kind) == earlier.count_unreadable(kind) + Int(kind == problem.kind())
+  }
+
   require if is_continued or earlier.unreadable.size < max_runs {
     listed(later.unreadable) == listed(earlier.unreadable) + [(index, problem)]
       and later.unreadable.size == earlier.unreadable.size + Int(not is_continued)
@@ -225,6 +234,7 @@ proof fn listing_extends<G: Key + Owned + Copy>(
       prove not is_continued
     }
 
+    prove later.counts_problems(problems_in(all))
     prove later.lists_problems(problems_in(all), max_runs)
     unfold later.describes(all, max_runs)
   }

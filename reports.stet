@@ -6,7 +6,7 @@ import unicode
 import ./buckets { Precision, bounds_of, bucket_count }
 import ./decoder { Entry }
 import ./histogram { Bucket, Histogram, Percent }
-import ./problems { Problem }
+import ./problems { Problem, ProblemKind }
 import ./shapes { Shape }
 import ./verdicts { Verdict, latencies_in, problems_in, verdict_on }
 
@@ -31,9 +31,12 @@ pub type Report<G: Key + Owned + Copy> {
   pub readonly unreadable: List<Unreadable>,
   // This includes the records that aren't listed.
   pub readonly unreadable_count: Size,
+  // How many of those have each kind of problem, by the kind's position.
+  kind_counts: [Size; ProblemKind.all.size],
 }
   // Each record is counted once, in a group or as unreadable.
   claim @record_count == @groups.values().sum(group => group.total) + @unreadable_count
+  claim @unreadable_count == @kind_counts.sum()
   claim @unreadable_count >= @unreadable.sum(run => run.count)
 
   // Each run counts against the limit, so none is empty, and none could be joined to the one
@@ -52,7 +55,14 @@ pub fn new_report<G: Key + Owned + Copy>(precision: Precision) -> Report<G> {
   claim result.precision == precision
   claim every max_runs: RunLimit { result.describes([], max_runs) }
 
-  Report { precision, record_count: 0, groups: Map(), unreadable: [], unreadable_count: 0 }
+  Report {
+    precision,
+    record_count: 0,
+    groups: Map(),
+    unreadable: [],
+    unreadable_count: 0,
+    kind_counts: [0; ProblemKind.all.size],
+  }
 }
 
 // Counts the trace's next record. This isn't a method, so that users can't call it.
@@ -127,6 +137,7 @@ fn Report.add_unreadable(
     @unreadable.push(Unreadable { index, offset, count: 1, problem })
   }
 
+  @kind_counts[Int(problem.kind())] += 1
   @unreadable_count += 1
   @record_count += 1
   proof if index == old @record_count { listing_extends(old self, self, problem, max_runs) }
@@ -134,6 +145,9 @@ fn Report.add_unreadable(
 
 // Returns how many records were decoded into a group.
 pub fn Report.count_in(self, group: G) -> Size { @groups.get(group)?.total else 0 }
+
+// Returns how many unreadable records have this kind of problem, whether or not they're listed.
+pub fn Report.count_unreadable(self, kind: ProblemKind) -> Size { @kind_counts[Int(kind)] }
 
 // Returns a table of each group's percentiles, each as its bucket's edges in ticks, and then the
 // records that couldn't be read. Runs of those beyond max_runs are counted but not listed.

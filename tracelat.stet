@@ -20,6 +20,7 @@ pub trait Shape = shapes.Shape
 
 pub type BadHeader = framing.BadHeader
 pub type Problem = problems.Problem
+pub type ProblemKind = problems.ProblemKind
 pub type Decoder<R: Shape> = decoder.Decoder<R>
 pub type Entry<R: Shape> = decoder.Entry<R>
 pub type Outcome<R: Shape> = decoder.Outcome<R>

@@ -27,10 +27,20 @@ fn read_record(queue: u16, submit: u64, complete: u64) -> List<u8> {
 const good = read_record(queue: 0, submit: 100, complete: 110)
 const short = List.filled(9, u8(0))
 
+fn counts_by_kind<G: Key + Owned + Copy>(report: Report<G>) -> List<Int> {
+  [
+    report.count_unreadable(:too_short),
+    report.count_unreadable(:invalid_value),
+    report.count_unreadable(:cut_off),
+    report.count_unreadable(:no_latency),
+  ]
+}
+
 test "a long trace with scattered bad records lists only its first 1,000 runs" {
   var rest = prefixed_trace(List.filled(10_000, [good, short].list()).join([])).chunks(4096)
   report = analyze_chunks(() => rest.next().map(chunk => copy chunk), kind_of, latency_of)
   expect report.count_in(:read) == 10_000 and report.unreadable_count == 10_000
+  expect counts_by_kind(report) == [10_000, 0, 0, 0]
   expect report.unreadable.size == 1000
   expect report.unreadable.last()
     == Unreadable { index: 1999, offset: 27_997, count: 1, problem: :too_short(9, 15) }
@@ -102,6 +112,13 @@ test "a limit keeps the first runs whole, and changes nothing else" (
     expect report.unreadable == runs.first_items(max_runs)
     expect report.record_count == samples.size + Int(is_cut_off)
     expect report.unreadable_count == runs.sum(run => run.count)
+    expect counts_by_kind(report) == [
+      samples.count(sample => sample is :nine_bytes | :empty),
+      samples.count(sample => sample is :bad_queue),
+      Int(is_cut_off),
+      samples.count(sample => sample is :backward),
+    ]
+
     expect report.groups == unlimited.groups and report.groups.keys() == unlimited.groups.keys()
     expect (report == unlimited) == (max_runs >= runs.size)
 
