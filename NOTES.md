@@ -37,5 +37,5 @@
 - A `Decoder` can be pushed more before its records have been taken, but a push after `end` panics.
 - Groups are listed in the order that they first appear, and one with no records isn't listed.
 - The 0th percentile is the lowest bucket in use, and an empty histogram has no percentiles.
-- A summary lists the first 20 runs of unreadable records and counts the rest, unless it's given
-  another `max_runs`.
+- A summary's line for more gives the kinds in the order too short, invalid value, cut off and no
+  latency, and leaves out one that has no such records. There's no such line if every run is shown.

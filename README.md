@@ -66,6 +66,8 @@ Leave no field out before the last one that you declare, or those after it get t
 
 **Unreadable records.** Those in a row that have the same problem make one run. A report lists the first `max_runs` runs, each of them whole, and only counts the rest. The limit is 1,000 unless you give another, from 0 up, and it changes nothing else in the report. To ignore some commands, give them a group of their own. If `latency_of` returns none for them, they use up the list.
 
+A summary shows the first 20 of the listed runs, unless it's given a `max_runs` of its own. Its last line counts all the unreadable records that it doesn't show, as in `and 5 more (1 too short, 1 cut off, 3 no latency)`.
+
 **Memory.** A report grows with its groups, the buckets that they use, and the runs that it lists, which take about 50 bytes each.
 
 **Counters that wrap.** If ticks fill a u32 that wraps around, have `latency_of` return `u64(command.complete -% command.submit)`. If they're narrower than their type, wrap at their own width, or a command that spans a wrap gets a huge latency. For the 6 bytes above, that's `(command.complete -% command.submit) % (1 << 48)`.

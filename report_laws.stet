@@ -50,6 +50,10 @@ spec fn continues(run: Unreadable, index: Int, problem: Problem) -> Bool {
   index == run.index + run.count and problem == run.problem
 }
 
+spec fn count_of_kind(run: Unreadable, kind: ProblemKind) -> Int {
+  if run.problem.kind() == kind { run.count } else { 0 }
+}
+
 spec fn listed(runs: [Unreadable]) -> [(Int, Problem)] {
   decreases runs.size
 

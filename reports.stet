@@ -20,6 +20,9 @@ pub type RunLimit = Int where it >= 0
 
 pub const default_max_runs: RunLimit = 1000
 
+// How many records have each kind of problem, by the kind's position.
+type KindCounts = [Size; ProblemKind.all.size]
+
 // It doesn't hold its RunLimit, so that reports which list the same runs are equal.
 pub type Report<G: Key + Owned + Copy> {
   pub readonly precision: Precision,
@@ -31,13 +34,17 @@ pub type Report<G: Key + Owned + Copy> {
   pub readonly unreadable: List<Unreadable>,
   // This includes the records that aren't listed.
   pub readonly unreadable_count: Size,
-  // How many of those have each kind of problem, by the kind's position.
-  kind_counts: [Size; ProblemKind.all.size],
+  kind_counts: KindCounts,
 }
   // Each record is counted once, in a group or as unreadable.
   claim @record_count == @groups.values().sum(group => group.total) + @unreadable_count
   claim @unreadable_count == @kind_counts.sum()
+
+  // A record that's listed is counted too.
   claim @unreadable_count >= @unreadable.sum(run => run.count)
+  claim every kind: ProblemKind {
+    @count_unreadable(kind) >= @unreadable.sum(run => count_of_kind(run, kind))
+  }
 
   // Each run counts against the limit, so none is empty, and none could be joined to the one
   // before.
@@ -100,6 +107,11 @@ pub fn count_entry<R: Shape, G: Key + Owned + Copy>(
 }
 
 fn Report.add_latency(edit self, take group: G, latency: u64) {
+  claim @record_count == old @record_count + 1 and @precision == old @precision
+  claim every other: G {
+    @count_in(other) == (old self).count_in(other) + Int(group == other)
+  }
+
   claim every max_runs: RunLimit { @extends(old self, [:counted(group, latency)], max_runs) }
 
   @groups.get_or_insert(group, Histogram(@precision)).add(latency)
@@ -127,6 +139,8 @@ fn Report.add_unreadable(
   problem: Problem,
   max_runs: RunLimit,
 ) {
+  claim @record_count == old @record_count + 1 and @precision == old @precision
+  claim identical(@groups, old @groups)
   claim if index == old @record_count { @extends(old self, [:unreadable(problem)], max_runs) }
 
   if edit @unreadable.last() is some(run)
@@ -150,7 +164,8 @@ pub fn Report.count_in(self, group: G) -> Size { @groups.get(group)?.total else 
 pub fn Report.count_unreadable(self, kind: ProblemKind) -> Size { @kind_counts[Int(kind)] }
 
 // Returns a table of each group's percentiles, each as its bucket's edges in ticks, and then the
-// records that couldn't be read. Runs of those beyond max_runs are counted but not listed.
+// records that couldn't be read. Those beyond its first max_runs runs, or that the report doesn't
+// list, are counted by kind in a last line.
 pub fn Report.summary<G: Key + Owned + Copy + Shown>(
   self,
   percents: [Percent] = [50, 90, 99, 99.9, 100],
@@ -174,16 +189,28 @@ pub fn Report.summary<G: Key + Owned + Copy + Shown>(
     [unicode.Align.left] + List.filled(percents.size + 1, unicode.Align.right),
   )
   text.add("{@unreadable_count} of {@record_count} records couldn't be read\n")
-  var unlisted = @unreadable_count
+  var unshown = @kind_counts
   for at, run in @unreadable.first_items(max_runs) {
-    invariant unlisted >= @unreadable[at..].sum(later => later.count)
+    invariant every kind: ProblemKind {
+      unshown[Int(kind)] >= @unreadable[at..].sum(later => count_of_kind(later, kind))
+    }
 
     text.add("  {run}\n")
-    unlisted -= run.count
+    unshown[Int(run.problem.kind())] -= run.count
   }
 
-  if unlisted > 0 { text.add("  and {unlisted} more\n") }
+  if unshown.sum() > 0 {
+    text.add("  and {unshown.sum()} more ({kinds_text(unshown)})\n")
+  }
+
   text
+}
+
+fn kinds_text(counts: KindCounts) -> Text {
+  ProblemKind.all
+    .filter(kind => counts[Int(kind)] > 0)
+    .map(kind => "{counts[Int(kind)]} {kind.words}")
+    .join(", ")
 }
 
 fn edges_text(bucket: Bucket) -> Text {

@@ -70,7 +70,7 @@ test "a summary counts the unreadable records that it doesn't list" {
     group  count  p0  p99.999
     4 of 4 records couldn't be read
       record 0, at byte 0: a value that the shape doesn't allow
-      and 3 more
+      and 3 more (1 cut off, 2 no latency)
 
     """
 }
@@ -80,5 +80,5 @@ test "a summary lists 20 runs unless it's told otherwise" {
   report = report_of(List.filled_by(runs, n => Outcome<u8>.unreadable(:too_short(n, 99))))
   lines = report.summary().lines().map(line => copy line)
   expect lines[21] == "  record 19, at byte 190: a length of 19, where the shape needs 99"
-  expect lines[22..] == if runs == 20 { List<Text>() } else { ["  and 1 more"] }
+  expect lines[22..] == if runs == 20 { List<Text>() } else { ["  and 1 more (1 too short)"] }
 }

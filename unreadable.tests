@@ -1,7 +1,7 @@
 // What a report says of the records that couldn't be read, with README.md's shape and functions.
 
 import ./samples { prefixed_trace }
-import ./tracelat { Problem, Report, Shape, Unreadable, analyze, analyze_chunks }
+import ./tracelat { Problem, Report, RunLimit, Shape, Unreadable, analyze, analyze_chunks }
 
 data Command { opcode: u8, queue: u16, submit: u64, complete: u64 }
 
@@ -26,6 +26,30 @@ fn read_record(queue: u16, submit: u64, complete: u64) -> List<u8> {
 
 const good = read_record(queue: 0, submit: 100, complete: 110)
 const short = List.filled(9, u8(0))
+const backward = read_record(queue: 0, submit: 110, complete: 100)
+
+// It has four runs, the last of which is a good record that's cut off.
+const mixed_trace = prefixed_trace([
+  good,
+  short,
+  short,
+  backward,
+  backward,
+  backward,
+  good,
+  short,
+  good,
+]) + [15, 0, 2, 0, 0]
+
+fn analyze_in_chunks(trace: [u8], chunk_size: Int, max_runs: RunLimit) -> Report<Kind> {
+  var rest = trace.chunks(chunk_size)
+  analyze_chunks(
+    () => rest.next().map(chunk => copy chunk),
+    kind_of,
+    latency_of,
+    max_runs: max_runs,
+  )
+}
 
 fn counts_by_kind<G: Key + Owned + Copy>(report: Report<G>) -> List<Int> {
   [
@@ -44,6 +68,55 @@ test "a long trace with scattered bad records lists only its first 1,000 runs" {
   expect report.unreadable.size == 1000
   expect report.unreadable.last()
     == Unreadable { index: 1999, offset: 27_997, count: 1, problem: :too_short(9, 15) }
+  expect report.summary().ends_with("  and 9980 more (9980 too short)\n")
+}
+
+test "a whole trace has the same limit of 1,000 runs" {
+  runs = each(1000, 1001)
+  trace = prefixed_trace(List.filled(runs, [good, short].list()).join([]))
+  expect analyze(trace, kind_of, latency_of).unreadable.size == 1000
+  expect analyze(trace, kind_of, latency_of, max_runs: 1001).unreadable.size == runs
+}
+
+test "the runs past the limit are counted by kind, wherever the chunks are cut" {
+  report = analyze(mixed_trace, kind_of, latency_of, max_runs: 2)
+  expect report == analyze_in_chunks(mixed_trace, chunk_size: each(1, 7), max_runs: 2)
+  expect report.count_in(:read) == 3 and counts_by_kind(report) == [3, 0, 1, 3]
+  expect report.summary().ends_with("""
+    7 of 10 records couldn't be read
+      records 1 to 2, at byte 25: a length of 9, where the shape needs 15
+      records 3 to 5, at byte 47: no latency
+      and 2 more (1 too short, 1 cut off)
+
+    """)
+}
+
+test "a limit of 0 lists no runs" {
+  report = analyze(mixed_trace, kind_of, latency_of, max_runs: 0)
+  expect report.count_in(:read) == 3 and counts_by_kind(report) == [3, 0, 1, 3]
+  expect report.unreadable == []
+  expect report.summary().ends_with("""
+    7 of 10 records couldn't be read
+      and 7 more (3 too short, 1 cut off, 3 no latency)
+
+    """)
+}
+
+test "a summary has a line for more only if it doesn't show every run" {
+  report = analyze(mixed_trace, kind_of, latency_of, max_runs: 4)
+  expect report.unreadable.map(run => (run.index, run.offset))
+    == [(1, 25), (3, 47), (7, 115), (9, 143)]
+  expect report.summary().ends_with("  record 9, at byte 143: cut off by the end of the trace\n")
+  expect report.summary(max_runs: 1)
+    .ends_with("  and 5 more (1 too short, 1 cut off, 3 no latency)\n")
+}
+
+test "the last listed run doesn't take in later records that have its problem" {
+  trace = prefixed_trace([short, backward, short, short])
+  report = analyze(trace, kind_of, latency_of, max_runs: 1)
+  expect report.unreadable
+    == [Unreadable { index: 0, offset: 8, count: 1, problem: :too_short(9, 15) }]
+  expect report.summary().ends_with("  and 3 more (2 too short, 1 no latency)\n")
 }
 
 type Queue = u16 where it < 1024
@@ -57,6 +130,13 @@ fn queue_of(command: Checked) -> Int { command.queue }
 
 fn checked_latency(command: Checked) -> u64? { command.complete.checked_sub(command.submit) }
 
+test "invalid values have their own count, and short records of any length share one" {
+  reads = [1023, 1024, 65_535].map(queue => read_record(u16(queue), submit: 100, complete: 110))
+  report = analyze(prefixed_trace(reads + [short, []]), queue_of, checked_latency, max_runs: 0)
+  expect report.groups.keys() == [1023] and report.count_in(1023) == 1
+  expect report.summary().ends_with("  and 4 more (2 too short, 2 invalid value)\n")
+}
+
 // There are only a few, so that neighbors often have the same problem.
 type Sample = fast | slow | nine_bytes | empty | bad_queue | backward
 
@@ -66,7 +146,7 @@ table bytes_of(sample: Sample) -> List<u8> {
   :nine_bytes => short
   :empty      => []
   :bad_queue  => read_record(queue: 1024, submit: 100, complete: 110)
-  :backward   => read_record(queue: 0, submit: 110, complete: 100)
+  :backward   => backward
 }
 
 table problem_of(sample: Sample) -> Problem? {
@@ -130,4 +210,28 @@ test "a limit keeps the first runs whole, and changes nothing else" (
       max_runs: max_runs,
     )
   }
+}
+
+type Few = Int where 0 <= it <= 6
+
+test "a summary's last line covers the runs past either limit" (
+  samples: [Sample],
+  kept: Few,
+  shown: Few,
+) {
+  report = analyze(prefixed_trace(samples.map(bytes_of)), queue_of, checked_latency, max_runs: kept)
+  runs = runs_in(samples)
+  var expected = runs.first_items(min(kept, shown)).map(run => "  {run}")
+  if runs.get(expected.size) is some(first_hidden) {
+    hidden = samples[first_hidden.index..].filter_map(problem_of)
+    kinds = [
+      "{hidden.count(problem => problem is :too_short(..))} too short",
+      "{hidden.count(problem => problem is :invalid_value)} invalid value",
+      "{hidden.count(problem => problem is :no_latency)} no latency",
+    ].filter(kind => not kind.starts_with("0"))
+    expected.push("  and {hidden.size} more ({kinds.join(", ")})")
+  }
+
+  (_, ending) = report.summary(max_runs: shown).cut_text("couldn't be read\n")
+  expect ending == expected.map(line => "{line}\n").join("")
 }
