@@ -1,15 +1,7 @@
 # Notes
 
 ## Open questions
-- **What are the simulator's exact bytes?** SPEC.md gives no layout, so this package defines one:
-  an 8-byte header with a version, little-endian numbers, widths in whole bytes, and a 2-byte
-  length prefix from version 2 on. It has never been compared with a real simulator's trace.
-- **Should the format let damage be noticed?** It has no checksum, marker or record count, so some
-  damage gives a report that looks right. Zeros at the end of a version 1 trace are counted as
-  commands with opcode 0 and a latency of 0. A bad length prefix, or a second trace joined to the
-  first, can swallow hundreds of records that are never reported.
-- **Do tick counters wrap?** SPEC.md doesn't say, so the user's own function works out each
-  latency, and a record that it gives none for is reported as unreadable.
+None.
 
 ## Rules that must always hold
 1. The fields that I declared decode to the same values, whether or not a newer writer appended more.
@@ -25,6 +17,9 @@
    the limit is reached.
 
 ## Other rules
+- The decoder never guesses at damage, since any bytes may be a real record, and the format gets no
+  checksum, marker or record count.
+- The package doesn't correct for ticks that wrap. That's up to the user's latency function.
 - A record that's shorter than the shape is unreadable, and its missing fields get no defaults. To
   read an older trace, declare a shape with just the fields that it has.
 - An array in a shape has at least one item, or the build stops.

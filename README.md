@@ -41,6 +41,8 @@ flush   1987  18816-18943  96256-96767
 99% of reads took at most 999 ticks
 ```
 
+**A trace can be damaged and still give a report that looks right.** The format has no checksum, marker or record count, and any bytes may be a real record. Zeros after a version 1 trace are counted as commands. A bad length prefix, or two traces joined into one file, can swallow records that are never reported. So analyze each trace by itself.
+
 To try it with no trace of your own, build the demo and its stand-in simulator:
 
     stet build demo/main.stet -o tmp/demo
@@ -73,7 +75,7 @@ A summary shows the first 20 of the listed runs, unless it's given a `max_runs` 
 **Counters that wrap.** If ticks fill a u32 that wraps around, have `latency_of` return `u64(command.complete -% command.submit)`. If they're narrower than their type, wrap at their own width, or a command that spans a wrap gets a huge latency. For the 6 bytes above, that's `(command.complete -% command.submit) % (1 << 48)`.
 
 ## The trace format
-All numbers are little-endian. A trace starts with a header of 8 bytes.
+This layout defines the format. All numbers are little-endian. A trace starts with a header of 8 bytes.
 
 | Bytes | What they hold |
 |-|-|

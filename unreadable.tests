@@ -1,7 +1,7 @@
 // What a report says of the records that couldn't be read, with README.md's shape and functions.
 
-import ./samples { prefixed_trace }
-import ./tracelat { Problem, Report, RunLimit, Shape, Unreadable, analyze, analyze_chunks }
+import ./samples { fixed_trace, prefixed_trace }
+import ./tracelat { Bucket, Problem, Report, RunLimit, Shape, Unreadable, analyze, analyze_chunks }
 
 data Command { opcode: u8, queue: u16, submit: u64, complete: u64 }
 
@@ -117,6 +117,12 @@ test "the last listed run doesn't take in later records that have its problem" {
   expect report.unreadable
     == [Unreadable { index: 0, offset: 8, count: 1, problem: :too_short(9, 15) }]
   expect report.summary().ends_with("  and 3 more (2 too short, 1 no latency)\n")
+}
+
+test "zeros after a version 1 trace are counted as commands" {
+  report = analyze(fixed_trace(15, [good]) + List.filled(30, u8(0)), kind_of, latency_of)
+  expect report.count_in(:read) == 1 and report.record_count == 3 and report.unreadable_count == 0
+  expect report.groups[:flush].buckets() == [Bucket { low: 0, high: 0, count: 2 }]
 }
 
 type Queue = u16 where it < 1024
