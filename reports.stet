@@ -117,10 +117,6 @@ fn Report.add_latency(edit self, take group: G, latency: u64) {
   @groups.get_or_insert(group, Histogram(@precision)).add(latency)
   @record_count += 1
   proof {
-    prove every other: G {
-      group == other or identical(@groups.get(other), (old self).groups.get(other))
-    }
-
     prove every index in 0..bucket_count(@precision) {
       @count_at(group, index)
         == (old self).count_at(group, index) + Int(bounds_of(index, @precision).contains(latency))

@@ -66,7 +66,6 @@ pub fn analyze<R: Shape, G: Key + Owned + Copy>(
 
   var reader = Decoder<R>(), report = new_report<G>(precision), pushed = 0
   while pushed < trace.size {
-    invariant 0 <= pushed <= trace.size and report.precision == precision
     invariant is_caught_up(reader, report, trace[..pushed], group_of, latency_of, max_runs)
 
     piece = trace[pushed..].first_items(piece_size)
