@@ -15,6 +15,10 @@ None.
 8. The limit on runs changes nothing in a report but how many runs are listed.
 9. The memory that a chunked analysis takes doesn't grow with the number of unreadable records, once
    the limit is reached.
+10. A pool's buckets and counts are those that one trace holding all its records would give at its
+    precision, in whatever steps it was pooled.
+11. A verdict of slower, faster or same is always the one that I'd reach by sorting the latencies
+    themselves.
 
 ## Other rules
 - The decoder never guesses at damage, since any bytes may be a real record, and the format gets no
@@ -34,3 +38,11 @@ None.
 - The 0th percentile is the lowest bucket in use, and an empty histogram has no percentiles.
 - A summary's line for more gives the kinds in the order too short, invalid value, cut off and no
   latency, and leaves out one that has no such records. There's no such line if every run is shown.
+- A pool is refused if it would cover more than 2^56 records or traces, which is all that a count
+  holds.
+- A report that's given to a pool twice is counted twice.
+- A run that's printed by itself doesn't name its trace. Only a summary of several traces does.
+- A comparison has a row for each percentile that it's given, even a repeated one. Given none, it
+  has only the counts.
+- A comparison's change is given once only if its least and greatest are equal after rounding, and
+  one that rounds up to zero is `+0.0%`.
