@@ -55,6 +55,19 @@ pub fn Histogram.add(edit self, latency: u64) {
   @total += 1
 }
 
+// Adds all of another histogram's latencies. Each of its buckets lies inside one of this one's, so
+// its low edge says which.
+internal fn Histogram.add_all(edit self, other: Histogram) {
+  require @precision <= other.precision and @total + other.total <= Size.largest()
+
+  for index, count in other.counts {
+    low = bounds_of(index, other.precision).low
+    @counts.get_or_insert(index_of(low, @precision), 0) += count
+  }
+
+  @total += other.total
+}
+
 // Returns the buckets that aren't empty, lowest first.
 pub fn Histogram.buckets(self) -> List<Bucket> {
   claim result.sum(bucket => bucket.count) == @total

@@ -64,3 +64,25 @@ test "a percentile's bucket holds what sorting finds" (
 test "one slow command doesn't take a count for every bucket below it" {
   expect histogram_of([1 << 47]).counts.size == 1
 }
+
+test "a finer bucket's count goes to the coarser bucket that contains it" {
+  var histogram = histogram_of([1004, 900], precision: 7)
+  histogram.add_all(histogram_of([1000, 1003, 1007, u64.max_value()], precision: 10))
+  expect histogram.buckets() == [
+    Bucket { low: 900, high: 903, count: 1 },
+    Bucket { low: 1000, high: 1003, count: 2 },
+    Bucket { low: 1004, high: 1007, count: 2 },
+    Bucket { low: u64.max_value() - ((1 << 56) - 1), high: u64.max_value(), count: 1 },
+  ]
+}
+
+test "adding a histogram is the same as adding its latencies" (
+  first: [u64],
+  second: [u64],
+  precisions: (Precision, Precision),
+) {
+  coarse = min(precisions.0, precisions.1)
+  var histogram = histogram_of(first, coarse)
+  histogram.add_all(histogram_of(second, max(precisions.0, precisions.1)))
+  expect histogram == histogram_of(first + second, coarse)
+}
