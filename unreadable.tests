@@ -1,32 +1,8 @@
 // What a report says of the records that couldn't be read, with README.md's shape and functions.
 
+import ./commands { Kind, backward, counts_by_kind, good, kind_of, latency_of, read_record, short }
 import ./samples { fixed_trace, prefixed_trace }
 import ./tracelat { Bucket, Problem, Report, RunLimit, Shape, Unreadable, analyze, analyze_chunks }
-
-data Command { opcode: u8, queue: u16, submit: u64, complete: u64 }
-
-Command is Shape { submit as 6, complete as 6 }
-
-type Kind = read | write | flush | other
-
-fn kind_of(command: Command) -> Kind {
-  match command.opcode {
-    0 => :flush
-    1 => :write
-    2 => :read
-    else => :other
-  }
-}
-
-fn latency_of(command: Command) -> u64? { command.complete.checked_sub(command.submit) }
-
-fn read_record(queue: u16, submit: u64, complete: u64) -> List<u8> {
-  concat([[2], queue.le_bytes(), submit.le_bytes()[..6], complete.le_bytes()[..6]])
-}
-
-const good = read_record(queue: 0, submit: 100, complete: 110)
-const short = List.filled(9, u8(0))
-const backward = read_record(queue: 0, submit: 110, complete: 100)
 
 // It has four runs, the last of which is a good record that's cut off.
 const mixed_trace = prefixed_trace([
@@ -49,15 +25,6 @@ fn analyze_in_chunks(trace: [u8], chunk_size: Int, max_runs: RunLimit) -> Report
     latency_of,
     max_runs: max_runs,
   )
-}
-
-fn counts_by_kind<G: Key + Owned + Copy>(report: Report<G>) -> List<Int> {
-  [
-    report.count_unreadable(:too_short),
-    report.count_unreadable(:invalid_value),
-    report.count_unreadable(:cut_off),
-    report.count_unreadable(:no_latency),
-  ]
 }
 
 test "a long trace with scattered bad records lists only its first 1,000 runs" {
