@@ -1,7 +1,8 @@
 // Keeps each group's histogram, and counts and lists the records that couldn't be read.
 
-part report_laws
+part pools, report_laws
 
+import arrays
 import unicode
 import ./buckets { Precision, bounds_of, bucket_count }
 import ./decoder { Entry }
@@ -13,7 +14,14 @@ import ./verdicts { Verdict, latencies_in, problems_in, verdict_on }
 // A run of count records in a row that have the same problem. index and offset are the first one's.
 // A trace that's read against the wrong shape can have billions, which a list of each wouldn't
 // hold.
-pub data Unreadable { index: Size, offset: Size, count: Size, problem: Problem }
+pub data Unreadable {
+  index: Size,
+  offset: Size,
+  count: Size,
+  problem: Problem,
+  // Which of the report's traces it's in, counting from 0. index and offset are within that trace.
+  trace: Size = 0,
+}
 
 // The most runs that a report may list. It isn't a Size, so that Int.max_value() can mean all.
 pub type RunLimit = Int where it >= 0
@@ -26,11 +34,13 @@ type KindCounts = [Size; ProblemKind.all.size]
 // It doesn't hold its RunLimit, so that reports which list the same runs are equal.
 pub type Report<G: Key + Owned + Copy> {
   pub readonly precision: Precision,
+  // It's 1 unless the report is a pool, and includes traces that have no records.
+  pub readonly trace_count: Size,
   // This includes the records that couldn't be read.
   pub readonly record_count: Size,
-  // In the order that they first appear in the trace.
+  // In the order that they first appear, taking the traces in order.
   pub readonly groups: Map<G, Histogram>,
-  // Only the first runs, up to the limit, but each of them whole.
+  // Only a trace's first runs, up to the limit, but each of them whole.
   pub readonly unreadable: List<Unreadable>,
   // This includes the records that aren't listed.
   pub readonly unreadable_count: Size,
@@ -47,11 +57,14 @@ pub type Report<G: Key + Owned + Copy> {
   }
 
   // Each run counts against the limit, so none is empty, and none could be joined to the one
-  // before.
+  // before it in its trace.
   claim every run in @unreadable { run.count > 0 }
   claim every at in 1..@unreadable.size {
-    not continues(@unreadable[at - 1], @unreadable[at].index, @unreadable[at].problem)
+    @unreadable[at - 1].trace < @unreadable[at].trace
+      or not continues(@unreadable[at - 1], @unreadable[at].index, @unreadable[at].problem)
   }
+
+  claim @trace_count >= 1 and every run in @unreadable { run.trace < @trace_count }
 
   claim every _, latencies in @groups { latencies.precision == @precision and latencies.total > 0 }
 
@@ -64,6 +77,7 @@ pub fn new_report<G: Key + Owned + Copy>(precision: Precision) -> Report<G> {
 
   Report {
     precision,
+    trace_count: 1,
     record_count: 0,
     groups: Map(),
     unreadable: [],

@@ -11,7 +11,7 @@ import ./decoder
 import ./framing { read_header }
 import ./histogram { default_precision }
 import ./problems
-import ./reports { default_max_runs, new_report }
+import ./reports { default_max_runs, new_report, pool_reports }
 import ./shapes
 import ./sources { Source }
 import ./verdicts { has_header, latencies_in, verdicts_of }
@@ -28,6 +28,7 @@ pub type Outcome<R: Shape> = decoder.Outcome<R>
 pub type Report<G: Key + Owned + Copy> = reports.Report<G>
 pub type Unreadable = reports.Unreadable
 pub type RunLimit = reports.RunLimit
+pub type BadPool = reports.BadPool
 pub type Histogram = histogram.Histogram
 pub type Bucket = histogram.Bucket
 pub type Percent = histogram.Percent
@@ -105,6 +106,15 @@ pub fn analyze_chunks<R: Shape, G: Key + Owned + Copy, E>(
   prove source.status == :finished
     and report.describes(verdicts_of(source.received, group_of, latency_of), max_runs)
   report
+}
+
+// Returns the report of all these reports' traces, at the lowest of their precisions. It lists the
+// runs that they list, in order, up to max_runs.
+pub fn pool<G: Key + Owned + Copy>(
+  reports: [Report<G>],
+  max_runs: RunLimit = default_max_runs,
+) -> Report<G> fails BadPool {
+  pool_reports(reports, max_runs)
 }
 
 // Does the work of analyze_chunks, with a source whose chunks its claims can name.
