@@ -59,6 +59,39 @@ test "a pool lists only the runs that its reports list, and counts them all" {
 
 test "the pool of one report equals it" { expect pool([report_of(trace_y)]) == report_of(trace_y) }
 
+test "a summary of several traces starts each run with its trace" {
+  reports = [report_of(trace_x), report_of([]), report_of(trace_y)]
+  expect pool(reports).summary().ends_with("""
+    4 of 6 records couldn't be read
+      trace 0, records 1 to 2, at byte 25: a length of 9, where the shape needs 15
+      trace 2, record 0, at byte 8: a length of 9, where the shape needs 15
+      trace 2, record 1, at byte 19: no latency
+
+    """)
+  expect pool(reports, max_runs: 1).summary().ends_with("""
+    4 of 6 records couldn't be read
+      trace 0, records 1 to 2, at byte 25: a length of 9, where the shape needs 15
+      and 2 more (1 too short, 1 no latency)
+
+    """)
+}
+
+test "a pool's summary counts the runs that its reports didn't list" {
+  expect pool([report_of(trace_x, max_runs: 0), report_of(trace_y)]).summary().ends_with("""
+      trace 1, record 1, at byte 19: no latency
+      and 2 more (2 too short)
+
+    """)
+}
+
+test "a summary names traces only if there are several, even empty ones" {
+  y = report_of(trace_y)
+  expect not pool([y]).summary().contains("trace")
+  expect pool([y, report_of([])])
+    .summary()
+    .ends_with("  trace 0, record 1, at byte 19: no latency\n")
+}
+
 test "pooling no reports is refused" {
   expect pool(List<Report<Kind>>()) fails BadPool.no_reports
   expect "{BadPool.no_reports}" == "there are no reports to pool"

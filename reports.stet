@@ -205,7 +205,7 @@ pub fn Report.summary<G: Key + Owned + Copy + Shown>(
       unshown[Int(kind)] >= @unreadable[at..].sum(later => count_of_kind(later, kind))
     }
 
-    text.add("  {run}\n")
+    text.add(if @trace_count > 1 { "  trace {run.trace}, {run}\n" } else { "  {run}\n" })
     unshown[Int(run.problem.kind())] -= run.count
   }
 
