@@ -10,7 +10,7 @@ pub const default_precision: Precision = 7
 // This is a decimal and not a float, so that 99.9% of 1,000 latencies is exactly 999 of them.
 pub type Percent = Decimal(6) where 0 <= it <= 100
 
-const units_in_whole = 100_000_000
+pub const units_in_whole = 100_000_000
 
 // How many latencies were from low to high ticks, including both.
 pub data Bucket { low: u64, high: u64, count: Size }

@@ -1,0 +1,24 @@
+// Judges how a latency has changed, when each side's is known only as a bucket.
+
+import ./histogram { Bucket, Percent, units_in_whole }
+
+pub type Verdict =
+  | slower
+  | faster
+  | same
+  // The verdict depends on where in their buckets the latencies are.
+  | unsure
+
+// Returns the verdict that every pair of latencies from the two buckets gives, if they all agree.
+pub fn judge_buckets(baseline: Bucket, candidate: Bucket, tolerance: Percent) -> Verdict {
+  // Every other pair lies between these two.
+  at_best = judge(baseline.high, candidate.low, tolerance)
+  at_worst = judge(baseline.low, candidate.high, tolerance)
+  if at_best == at_worst { at_best } else { :unsure }
+}
+
+fn judge(baseline: u64, candidate: u64, tolerance: Percent) -> Verdict {
+  excess = (i128(candidate) - baseline) * units_in_whole
+  allowed = i128(baseline) * tolerance.units
+  if excess > allowed { :slower } else if excess < -allowed { :faster } else { :same }
+}
