@@ -28,6 +28,8 @@ pub type RunLimit = Int where it >= 0
 
 pub const default_max_runs: RunLimit = 1000
 
+pub const default_percents: List<Percent> = [50, 90, 99, 99.9, 100]
+
 // How many records have each kind of problem, by the kind's position.
 type KindCounts = [Size; ProblemKind.all.size]
 
@@ -178,7 +180,7 @@ pub fn Report.count_unreadable(self, kind: ProblemKind) -> Size { @kind_counts[I
 // list, are counted by kind in a last line.
 pub fn Report.summary<G: Key + Owned + Copy + Shown>(
   self,
-  percents: [Percent] = [50, 90, 99, 99.9, 100],
+  percents: [Percent] = default_percents,
   max_runs: Size = 20,
 ) -> Text {
   var heading: List<Text> = ["group", "count"]

@@ -6,12 +6,14 @@ pub module
 must only panic explicitly
 
 import ./buckets
+import ./changes
+import ./comparisons { compare_reports, default_tolerance }
 import ./counting { count_chunk, count_end, is_caught_up }
 import ./decoder
 import ./framing { read_header }
 import ./histogram { default_precision }
 import ./problems
-import ./reports { default_max_runs, new_report, pool_reports }
+import ./reports { default_max_runs, default_percents, new_report, pool_reports }
 import ./shapes
 import ./sources { Source }
 import ./verdicts { has_header, latencies_in, verdicts_of }
@@ -33,6 +35,13 @@ pub type Histogram = histogram.Histogram
 pub type Bucket = histogram.Bucket
 pub type Percent = histogram.Percent
 pub type Precision = buckets.Precision
+
+pub type Comparison<G: Key + Owned + Copy> = comparisons.Comparison<G>
+pub type GroupComparison = comparisons.GroupComparison
+pub type PercentileComparison = comparisons.PercentileComparison
+pub type RecordCounts = comparisons.RecordCounts
+pub type Presence = comparisons.Presence
+pub type Verdict = changes.Verdict
 
 // A decoder copies what it's pushed, so a whole trace goes through it in pieces that fit in a
 // cache.
@@ -115,6 +124,17 @@ pub fn pool<G: Key + Owned + Copy>(
   max_runs: RunLimit = default_max_runs,
 ) -> Report<G> fails BadPool {
   pool_reports(reports, max_runs)
+}
+
+// Says whether each percentile of each group is slower or faster in the candidate, by more than
+// tolerance percent of the baseline's. Each report keeps its own precision.
+pub fn compare<G: Key + Owned + Copy>(
+  baseline: Report<G>,
+  candidate: Report<G>,
+  percents: [Percent] = default_percents,
+  tolerance: Percent = default_tolerance,
+) -> Comparison<G> {
+  compare_reports(baseline, candidate, percents, tolerance)
 }
 
 // Does the work of analyze_chunks, with a source whose chunks its claims can name.

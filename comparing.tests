@@ -1,0 +1,131 @@
+// Comparisons of reports, with README.md's shape and functions.
+
+import ./commands { Kind, backward, report_of, timed }
+import ./samples { prefixed_trace }
+import ./tracelat {
+  Bucket, GroupComparison, Percent, PercentileComparison, Precision, RecordCounts, Report, Verdict,
+  analyze, compare, pool,
+}
+
+const old_trace = [
+  timed(:read, 100),
+  timed(:read, 1000),
+  timed(:flush, 7),
+  timed(:write, 200),
+  timed(:write, 2000),
+]
+
+const new_trace = [
+  timed(:other, 5),
+  timed(:write, 100),
+  timed(:write, 2100),
+  timed(:read, 104),
+  timed(:read, 1200),
+  backward,
+]
+
+test "a program can read each group's counts, buckets and verdicts" {
+  comparison = compare(report_of(old_trace), report_of(new_trace), percents: [50, 100])
+  expect comparison.groups.keys() == [:read, :flush, :write, :other]
+  expect comparison.groups[:read].presence == :both
+  expect comparison.groups[:read].percentiles[1] == PercentileComparison {
+    percent: 100,
+    baseline: Bucket { low: 1000, high: 1003, count: 1 },
+    candidate: Bucket { low: 1200, high: 1207, count: 1 },
+    verdict: :slower,
+  }
+
+  expect comparison.groups[:write].percentiles.map(found => found.verdict) == [:faster, :unsure]
+  expect comparison.groups[:flush]
+    == GroupComparison { presence: :gone, baseline_count: 1, candidate_count: 0, percentiles: [] }
+  expect comparison.groups[:other]
+    == GroupComparison { presence: :new, baseline_count: 0, candidate_count: 1, percentiles: [] }
+  expect comparison.baseline == RecordCounts { record_count: 5, unreadable_count: 0 }
+  expect comparison.candidate == RecordCounts { record_count: 6, unreadable_count: 1 }
+}
+
+test "the percentiles are the summary's, or else just those given, in their order" {
+  report = report_of(old_trace)
+  expect compare(report, report).groups[:read].percentiles.map(found => found.percent)
+    == [50, 90, 99, 99.9, 100]
+  expect compare(report, report, [99, 0, 99]).groups[:read].percentiles.map(found => found.percent)
+    == [99, 0, 99]
+  expect compare(report, report, []).groups[:read]
+    == GroupComparison { presence: :both, baseline_count: 2, candidate_count: 2, percentiles: [] }
+}
+
+// The report of reads whose latencies fill 8 bytes.
+fn reads(latencies: [u64], precision: Precision = 7) -> Report<Kind> {
+  trace = prefixed_trace(latencies.map(latency => latency.le_bytes().list()))
+  analyze(trace, (_: u64) => Kind.read, latency => latency, precision)
+}
+
+fn verdict_of(baseline: Report<Kind>, candidate: Report<Kind>, tolerance: Percent) -> Verdict {
+  compare(baseline, candidate, tolerance: tolerance).groups[:read].percentiles[0].verdict
+}
+
+test "the tolerance is 5% unless another is given" {
+  baseline = reads([100_000], precision: 16)
+  found = [94_999, 95_000, 105_000, 105_001].map(latency => {
+    compare(baseline, reads([u64(latency)], precision: 16)).groups[:read].percentiles[0].verdict
+  })
+
+  expect found == [:faster, :same, :same, :slower]
+  expect verdict_of(reads([200]), reads([201]), tolerance: 0.5) == :same
+  expect verdict_of(reads([200]), reads([201]), tolerance: 0.499999) == :slower
+}
+
+test "groups come in the baseline's order, and then the candidate's" (
+  before: [Kind],
+  after: [Kind],
+) {
+  groups = compare(
+    report_of(before.map(kind => timed(kind, 1))),
+    report_of(after.map(kind => timed(kind, 1))),
+  ).groups
+
+  var expected = List<Kind>()
+  for kind in before + after { expected.push_unique(kind) }
+  expect groups.keys() == expected
+  for kind, group in groups {
+    expect group.baseline_count == before.count(other => other == kind)
+    expect group.candidate_count == after.count(other => other == kind)
+    expect (group.presence == :new) == not before.has(kind)
+    expect (group.presence == :gone) == not after.has(kind)
+    expect group.percentiles.size == if group.presence == :both { 5 } else { 0 }
+  }
+}
+
+// These are close together, so that each verdict is common.
+type Nearby = u64 where 900 <= it <= 1100
+type Whole = Int where 0 <= it <= 100
+type Slight = Int where 0 <= it <= 20
+
+data Side { first: Nearby, rest: List<Nearby>, precision: Precision }
+
+fn Side.pooled(self) -> Report<Kind> {
+  pool([reads([@first], @precision), reads(@rest.map(latency => u64(latency)), precision: 16)])
+}
+
+fn Side.sorted_percentile(self, percent: Whole) -> Int {
+  sorted = ([@first] + @rest).sorted()
+  Int(sorted[max((sorted.size * percent).ceil_div(100), 1) - 1])
+}
+
+test "a verdict on two pools is the one that sorting their latencies reaches" (
+  baseline: Side,
+  candidate: Side,
+  percent: Whole,
+  tolerance: Slight,
+) {
+  before = baseline.sorted_percentile(percent)
+  after = candidate.sorted_percentile(percent)
+  comparison =
+    compare(baseline.pooled(), candidate.pooled(), [Percent(percent)], Percent(tolerance))
+  match comparison.groups[:read].percentiles[0].verdict {
+    :slower => expect (after - before) * 100 > before * tolerance
+    :faster => expect (before - after) * 100 > before * tolerance
+    :same => expect (after - before).abs() * 100 <= before * tolerance
+    :unsure => expect min(baseline.precision, candidate.precision) < 10
+  }
+}

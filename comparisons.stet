@@ -1,0 +1,90 @@
+// Compares a candidate's report with a baseline's, group by group.
+
+import ./changes { Verdict, judge_buckets }
+import ./histogram { Bucket, Histogram, Percent }
+import ./reports { Report }
+
+pub const default_tolerance: Percent = 5
+
+pub type Comparison<G: Key + Owned + Copy> {
+  // In the baseline's order, and then the candidate's other groups in its order.
+  pub readonly groups: Map<G, GroupComparison>,
+  pub readonly baseline: RecordCounts,
+  pub readonly candidate: RecordCounts,
+}
+
+Comparison is Equal
+
+// record_count includes the records that couldn't be read, which could hide slow commands.
+pub data RecordCounts { record_count: Size, unreadable_count: Size }
+
+// A group is gone if only the baseline has it, and new if only the candidate does.
+pub type Presence = both | gone | new
+
+pub data GroupComparison {
+  presence: Presence,
+  baseline_count: Size,
+  candidate_count: Size,
+  // In the order that they were asked for. A group that's gone or new has none.
+  percentiles: List<PercentileComparison>,
+}
+
+pub data PercentileComparison {
+  percent: Percent,
+  baseline: Bucket,
+  candidate: Bucket,
+  verdict: Verdict,
+}
+
+pub fn compare_reports<G: Key + Owned + Copy>(
+  baseline: Report<G>,
+  candidate: Report<G>,
+  percents: [Percent],
+  tolerance: Percent,
+) -> Comparison<G> {
+  var groups = Map<G, GroupComparison>()
+  for group in baseline.groups.keys() + candidate.groups.keys() {
+    if not groups.has(group) {
+      groups[group] = compare_group(baseline, candidate, group, percents, tolerance)
+    }
+  }
+
+  Comparison { groups, baseline: record_counts(baseline), candidate: record_counts(candidate) }
+}
+
+fn compare_group<G: Key + Owned + Copy>(
+  baseline: Report<G>,
+  candidate: Report<G>,
+  group: G,
+  percents: [Percent],
+  tolerance: Percent,
+) -> GroupComparison {
+  before = baseline.groups.get(group) else return unmatched(:new, 0, candidate.count_in(group))
+  after = candidate.groups.get(group) else return unmatched(:gone, before.total, 0)
+  GroupComparison {
+    presence: :both,
+    baseline_count: before.total,
+    candidate_count: after.total,
+    percentiles: percents.map(percent => compare_percentile(before, after, percent, tolerance)),
+  }
+}
+
+fn unmatched(presence: Presence, baseline_count: Size, candidate_count: Size) -> GroupComparison {
+  GroupComparison { presence, baseline_count, candidate_count, percentiles: [] }
+}
+
+fn compare_percentile(
+  before: Histogram,
+  after: Histogram,
+  percent: Percent,
+  tolerance: Percent,
+) -> PercentileComparison {
+  baseline = before.percentile(percent) else panic("a group is never empty")
+  candidate = after.percentile(percent) else panic("a group is never empty")
+  verdict = judge_buckets(baseline, candidate, tolerance)
+  PercentileComparison { percent, baseline, candidate, verdict }
+}
+
+fn record_counts<G: Key + Owned + Copy>(report: Report<G>) -> RecordCounts {
+  RecordCounts { record_count: report.record_count, unreadable_count: report.unreadable_count }
+}
