@@ -44,3 +44,10 @@ test "buckets get a verdict only if every pair of their latencies gives it" {
     }
   }
 }
+
+test "a change is rounded outward, and keeps its sign when it's under 1%" {
+  expect change_text(exactly(30), exactly(29)) == "-3.4% to -3.3%"
+  expect change_text(exactly(1000), exactly(999)) == "-0.1%"
+  expect change_text(exactly(10_000), exactly(9999)) == "-0.1% to +0.0%"
+  expect change_text(exactly(10_000), exactly(10_001)) == "+0.0% to +0.1%"
+}

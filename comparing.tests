@@ -44,6 +44,32 @@ test "a program can read each group's counts, buckets and verdicts" {
   expect comparison.candidate == RecordCounts { record_count: 6, unreadable_count: 1 }
 }
 
+test "a comparison prints as a table" {
+  expect compare(report_of(old_trace), report_of(new_trace), percents: [50, 100]).summary() == """
+    group  measure   baseline  candidate            change  verdict
+    read     count          2          2                 -        -
+    read       p50        100        104             +4.0%     same
+    read      p100  1000-1003  1200-1207  +19.6% to +20.7%   slower
+    flush    count          1          0                 -     gone
+    write    count          2          2                 -        -
+    write      p50        200        100            -50.0%   faster
+    write     p100  2000-2007  2096-2111    +4.4% to +5.6%   unsure
+    other    count          0          1                 -      new
+    baseline: 0 of 5 records couldn't be read
+    candidate: 1 of 6 records couldn't be read
+
+    """
+}
+
+test "reports with no groups still give their unreadable records, listed or not" {
+  expect compare(report_of([backward, backward], max_runs: 0), report_of([])).summary() == """
+    group  measure  baseline  candidate  change  verdict
+    baseline: 2 of 2 records couldn't be read
+    candidate: 0 of 0 records couldn't be read
+
+    """
+}
+
 test "the percentiles are the summary's, or else just those given, in their order" {
   report = report_of(old_trace)
   expect compare(report, report).groups[:read].percentiles.map(found => found.percent)
@@ -73,6 +99,42 @@ test "the tolerance is 5% unless another is given" {
   expect found == [:faster, :same, :same, :slower]
   expect verdict_of(reads([200]), reads([201]), tolerance: 0.5) == :same
   expect verdict_of(reads([200]), reads([201]), tolerance: 0.499999) == :slower
+}
+
+// The change and the verdict in the table's first row for a percentile.
+fn outcome(baseline: Report<Kind>, candidate: Report<Kind>, tolerance: Percent = 5) -> Text {
+  table = compare(baseline, candidate, tolerance: tolerance).summary()
+  table.lines()[2].words().list()[4..].join(" ")
+}
+
+test "exact latencies are the same up to the tolerance" {
+  expect outcome(reads([100]), reads([105])) == "+5.0% same"
+  expect outcome(reads([100]), reads([106])) == "+6.0% slower"
+  expect outcome(reads([100]), reads([95])) == "-5.0% same"
+  expect outcome(reads([100]), reads([94])) == "-6.0% faster"
+  expect outcome(reads([30]), reads([31])) == "+3.3% to +3.4% same"
+}
+
+test "each side is compared at its own precision" {
+  fine = reads([1000], precision: 10)
+  expect outcome(reads([1000]), reads([1000]), tolerance: 0) == "-0.3% to +0.3% unsure"
+  expect outcome(fine, fine, tolerance: 0) == "+0.0% same"
+  expect outcome(fine, reads([1056], precision: 7)) == "+5.6% to +6.3% slower"
+  expect outcome(fine, reads([1056], precision: 2)) == "+2.4% to +27.9% unsure"
+}
+
+test "a baseline of 0 has a verdict but no change" {
+  expect outcome(reads([0]), reads([0])) == "- same"
+  expect outcome(reads([0]), reads([1]), tolerance: 100) == "- slower"
+  expect outcome(reads([1]), reads([0]), tolerance: 100) == "-100.0% same"
+}
+
+test "the arithmetic is exact for the largest latency" {
+  largest = reads([u64.max_value()])
+  expect outcome(largest, largest) == "-0.4% to +0.4% same"
+  expect outcome(largest, reads([1])) == "-100.0% to -99.9% faster"
+  expect outcome(reads([1]), largest)
+    == "+1837468647967162367900.0% to +1844674407370955161400.0% slower"
 }
 
 test "groups come in the baseline's order, and then the candidate's" (

@@ -1,8 +1,9 @@
 // Compares a candidate's report with a baseline's, group by group.
 
-import ./changes { Verdict, judge_buckets }
+import unicode
+import ./changes { Verdict, change_text, judge_buckets }
 import ./histogram { Bucket, Histogram, Percent }
-import ./reports { Report }
+import ./reports { Report, edges_text, percentile_name }
 
 pub const default_tolerance: Percent = 5
 
@@ -87,4 +88,40 @@ fn compare_percentile(
 
 fn record_counts<G: Key + Owned + Copy>(report: Report<G>) -> RecordCounts {
   RecordCounts { record_count: report.record_count, unreadable_count: report.unreadable_count }
+}
+
+// Returns a table with each group's counts and then its percentiles, and each side's unreadable
+// records.
+pub fn Comparison.summary<G: Key + Owned + Copy + Shown>(self) -> Text {
+  var rows: List<List<Text>> = [["group", "measure", "baseline", "candidate", "change", "verdict"]]
+  for name, group in @groups {
+    presence = if group.presence == :both { "-" } else { group.presence.name }
+    rows.push([
+      "{name}",
+      "count",
+      "{group.baseline_count}",
+      "{group.candidate_count}",
+      "-",
+      presence,
+    ])
+    for found in group.percentiles {
+      rows.push([
+        "{name}",
+        percentile_name(found.percent),
+        edges_text(found.baseline),
+        edges_text(found.candidate),
+        change_text(found.baseline, found.candidate),
+        found.verdict.name,
+      ])
+    }
+  }
+
+  var text = unicode.format_table(rows, [unicode.Align.left] + List.filled(5, unicode.Align.right))
+  for (side, counts) in [("baseline", @baseline), ("candidate", @candidate)] {
+    text.add(
+      "{side}: {counts.unreadable_count} of {counts.record_count} records couldn't be read\n"
+    )
+  }
+
+  text
 }

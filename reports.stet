@@ -184,7 +184,7 @@ pub fn Report.summary<G: Key + Owned + Copy + Shown>(
   max_runs: Size = 20,
 ) -> Text {
   var heading: List<Text> = ["group", "count"]
-  for percent in percents { heading.push("p{percent.text().without_trailing_zeros()}") }
+  for percent in percents { heading.push(percentile_name(percent)) }
 
   var rows = [heading].list()
   for group, latencies in @groups {
@@ -225,7 +225,9 @@ fn kinds_text(counts: KindCounts) -> Text {
     .join(", ")
 }
 
-fn edges_text(bucket: Bucket) -> Text {
+pub fn percentile_name(percent: Percent) -> Text { "p{percent.text().without_trailing_zeros()}" }
+
+pub fn edges_text(bucket: Bucket) -> Text {
   if bucket.low == bucket.high { "{bucket.low}" } else { "{bucket.low}-{bucket.high}" }
 }
 
