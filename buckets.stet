@@ -92,3 +92,36 @@ pub proof fn buckets_rise(lower: Size, upper: Size, precision: Precision) {
   buckets_adjoin(upper - 1, precision)
   if lower < upper - 1 { buckets_rise(lower, upper - 1, precision) }
 }
+
+// Returns the position of the coarser bucket that contains this one.
+pub fn coarser_index(index: Size, precision: Precision, coarser: Precision) -> Size {
+  require index < bucket_count(precision)
+
+  claim result < bucket_count(coarser)
+
+  index_of(bounds_of(index, precision).low, coarser)
+}
+
+// A latency's bucket never straddles two coarser ones.
+pub proof fn buckets_nest(latency: u64, precision: Precision, coarser: Precision) {
+  require coarser <= precision
+
+  claim coarser_index(index_of(latency, precision), precision, coarser)
+    == index_of(latency, coarser)
+
+  if latency < 2 << precision {
+    small_latencies_are_exact(latency, precision)
+  } else {
+    power = latency.bit_width() - 1
+    prove precision < power < 64 and 1 << power <= latency < 2 << power
+    doublings_are_cut_evenly(latency, power, precision)
+    doublings_are_cut_evenly(latency, power, coarser)
+    prove (latency >> (power - coarser)) << (power - coarser)
+      <= (latency >> (power - precision)) << (power - precision) by bits
+    only_one_bucket(
+      bounds_of(index_of(latency, precision), precision).low,
+      index_of(latency, coarser),
+      coarser,
+    )
+  }
+}

@@ -2,7 +2,7 @@
 
 part histogram_laws
 
-import ./buckets { Bounds, Precision, bounds_of, bucket_count, index_of }
+import ./buckets { Bounds, Precision, bounds_of, bucket_count, coarser_index, index_of }
 
 // No bucket is wider than 1/128 of the latencies in it.
 pub const default_precision: Precision = 7
@@ -55,14 +55,27 @@ pub fn Histogram.add(edit self, latency: u64) {
   @total += 1
 }
 
-// Adds all of another histogram's latencies. Each of its buckets lies inside one of this one's, so
-// its low edge says which.
+// Adds all the latencies of another histogram, which may be finer.
 internal fn Histogram.add_all(edit self, other: Histogram) {
   require @precision <= other.precision and @total + other.total <= Size.largest()
 
-  for index, count in other.counts {
-    low = bounds_of(index, other.precision).low
-    @counts.get_or_insert(index_of(low, @precision), 0) += count
+  claim @total == old @total + other.total and @precision == old @precision
+  claim every index: Size {
+    @count_at(index) == (old self).count_at(index) + other.coarser_count(@precision, index)
+  }
+
+  entries = other.counts.entry_list()
+  for at, entry in entries {
+    invariant @counts.values().sum() == @total + entries[..at].sum(done => done.value)
+    invariant @counts.size <= @counts.values().sum()
+    invariant every index, count in @counts { index < bucket_count(@precision) and count > 0 }
+    invariant every index: Size {
+      (@counts.get(index) else 0)
+        == (old self).count_at(index)
+          + coarser_sum(entries[..at], other.precision, @precision, index)
+    }
+
+    @counts.get_or_insert(coarser_index(entry.key, other.precision, @precision), 0) += entry.value
   }
 
   @total += other.total
@@ -142,6 +155,27 @@ fn Histogram.bucket_at(self, index: Size) -> Bucket {
 }
 
 pub spec fn Histogram.count_at(self, index: Int) -> Int { @counts.get(index) else 0 }
+
+// The count of all its buckets that lie in one bucket of a coarser precision.
+pub spec fn Histogram.coarser_count(self, coarser: Precision, index: Int) -> Int {
+  coarser_sum(@counts.entry_list(), @precision, coarser, index)
+}
+
+spec fn coarser_sum(
+  entries: [MapEntry<Size, Size>],
+  precision: Precision,
+  coarser: Precision,
+  index: Int,
+) -> Int {
+  entries.sum(
+    entry => if entry.key < bucket_count(precision)
+        and coarser_index(entry.key, precision, coarser) == index {
+      entry.value
+    } else {
+      0
+    }
+  )
+}
 
 // It's the histogram of these latencies: each bucket counts those that are between its edges.
 pub spec fn Histogram.holds(self, latencies: [u64]) -> Bool {

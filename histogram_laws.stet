@@ -82,3 +82,77 @@ proof fn counts_bound_a_sorted_item(sorted: [u64], at: Int, bounds: Bounds) {
   claim if sorted.count(latency => latency < bounds.low) <= at { bounds.low <= sorted[at] }
   claim if sorted.count(latency => latency <= bounds.high) > at { sorted[at] <= bounds.high }
 }
+
+// Coarsening a histogram gives the counts that binning its latencies at that precision would.
+pub proof fn coarser_counts_are_exact(
+  histogram: Histogram,
+  latencies: [u64],
+  coarser: Precision,
+  index: Size,
+) {
+  require histogram.holds(latencies), coarser <= histogram.precision, index < bucket_count(coarser)
+
+  claim histogram.coarser_count(coarser, index)
+    == count_inside(latencies, bounds_of(index, coarser))
+
+  precision = histogram.precision
+  entries = histogram.counts.entry_list()
+  prove every own in 0..bucket_count(precision) {
+    histogram.count_at(own) == latencies.count(latency => index_of(latency, precision) == own)
+  } by {
+    inside_is_by_index(latencies, own, precision)
+  }
+
+  entries_count_their_latencies(entries, latencies, precision, coarser, index)
+  prove every latency in latencies { histogram.count_at(index_of(latency, precision)) > 0 }
+  prove every latency in latencies {
+    any entry in entries { entry.key == index_of(latency, precision) }
+  }
+
+  inside_is_by_index(latencies, index, coarser)
+}
+
+proof fn inside_is_by_index(latencies: [u64], index: Size, precision: Precision) {
+  require index < bucket_count(precision)
+
+  claim count_inside(latencies, bounds_of(index, precision))
+    == latencies.count(latency => index_of(latency, precision) == index)
+
+  prove every latency in latencies {
+    bounds_of(index, precision).contains(latency) == (index_of(latency, precision) == index)
+  } by {
+    buckets.only_one_bucket(latency, index, precision)
+  }
+}
+
+// Some of a histogram's buckets give a coarser one just those of their latencies that belong in it.
+proof fn entries_count_their_latencies(
+  entries: [MapEntry<Size, Size>],
+  latencies: [u64],
+  precision: Precision,
+  coarser: Precision,
+  index: Size,
+) {
+  require coarser <= precision
+  require every at, entry in entries {
+    entry.key < bucket_count(precision)
+      and entry.value == latencies.count(latency => index_of(latency, precision) == entry.key)
+      and every earlier in entries[..at] { earlier.key != entry.key }
+  }
+
+  decreases entries.size
+
+  claim coarser_sum(entries, precision, coarser, index) == latencies.count(
+    latency => index_of(latency, coarser) == index
+      and any entry in entries { entry.key == index_of(latency, precision) }
+  )
+
+  if entries.size > 0 {
+    entries_count_their_latencies(entries[..entries.size - 1], latencies, precision, coarser, index)
+    prove every latency in latencies {
+      coarser_index(index_of(latency, precision), precision, coarser) == index_of(latency, coarser)
+    } by {
+      buckets.buckets_nest(latency, precision, coarser)
+    }
+  }
+}

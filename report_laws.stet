@@ -10,10 +10,14 @@ internal spec fn Report.describes(self, verdicts: [Verdict<G>], max_runs: RunLim
     @record_count == verdicts.size and @unreadable.size <= max_runs
   }
 
+  @trace_count == 1 and @tallies(verdicts) and @lists_problems(problems_in(verdicts), max_runs)
+}
+
+// Its buckets and counts are those of exactly these records, however many traces they came from.
+internal spec fn Report.tallies(self, verdicts: [Verdict<G>]) -> Bool {
   @record_count == verdicts.size
     and @bins_latencies(verdicts)
     and @counts_problems(problems_in(verdicts))
-    and @lists_problems(problems_in(verdicts), max_runs)
 }
 
 // Each group's histogram holds its records' latencies, and only a group with none is left out.
@@ -87,10 +91,9 @@ pub spec fn verdict_on_entry<R: Shape, G: Key + Owned + Copy>(
 pub proof fn a_groups_buckets_count_its_latencies<G: Key + Owned + Copy>(
   report: Report<G>,
   verdicts: [Verdict<G>],
-  max_runs: RunLimit,
   group: G,
 ) {
-  require report.describes(verdicts, max_runs), report.groups.has(group)
+  require report.tallies(verdicts), report.groups.has(group)
 
   spec latencies = latencies_in(verdicts, group)
   spec used = report.groups[group].buckets()
@@ -111,7 +114,6 @@ pub proof fn a_groups_buckets_count_its_latencies<G: Key + Owned + Copy>(
 pub proof fn a_groups_percentile_is_found_by_sorting<G: Key + Owned + Copy>(
   report: Report<G>,
   verdicts: [Verdict<G>],
-  max_runs: RunLimit,
   group: G,
   percent: Percent,
 ) {
@@ -119,7 +121,7 @@ pub proof fn a_groups_percentile_is_found_by_sorting<G: Key + Owned + Copy>(
   spec rank = max((latencies.size * percent.units + 99_999_999) / 100_000_000, 1)
 
   // No list that can be sorted is longer.
-  require report.describes(verdicts, max_runs), 1 <= latencies.size <= 1 << 48
+  require report.tallies(verdicts), 1 <= latencies.size <= 1 << 48
 
   claim report.groups.get(group) is some(found)
     and found.percentile(percent) is some(bucket)
@@ -156,6 +158,7 @@ proof fn binning_extends<G: Key + Owned + Copy>(
   max_runs: RunLimit,
 ) {
   require later.record_count == earlier.record_count + 1 and later.precision == earlier.precision
+  require later.trace_count == earlier.trace_count
   require later.unreadable == earlier.unreadable
     and later.unreadable_count == earlier.unreadable_count
     and later.kind_counts == earlier.kind_counts
@@ -203,6 +206,7 @@ proof fn listing_extends<G: Key + Owned + Copy>(
   spec is_continued = earlier.unreadable.last() is some(last) and continues(last, index, problem)
 
   require later.record_count == index + 1 and identical(later.groups, earlier.groups)
+  require later.trace_count == earlier.trace_count
   require later.unreadable_count == earlier.unreadable_count + 1
   require every kind: ProblemKind {
     later.count_unreadable(kind) == earlier.count_unreadable(kind) + Int(kind == problem.kind())

@@ -1,8 +1,7 @@
 // Keeps each group's histogram, and counts and lists the records that couldn't be read.
 
-part pools, report_laws
+part pool_laws, pools, report_laws
 
-import arrays
 import unicode
 import ./buckets { Precision, bounds_of, bucket_count }
 import ./decoder { Entry }

@@ -13,7 +13,7 @@ import ./decoder
 import ./framing { read_header }
 import ./histogram { default_precision }
 import ./problems
-import ./reports { default_max_runs, default_percents, new_report, pool_reports }
+import ./reports { can_pool, default_max_runs, default_percents, new_report, pool_reports }
 import ./shapes
 import ./sources { Source }
 import ./verdicts { has_header, latencies_in, verdicts_of }
@@ -123,6 +123,9 @@ pub fn pool<G: Key + Owned + Copy>(
   reports: [Report<G>],
   max_runs: RunLimit = default_max_runs,
 ) -> Report<G> fails BadPool {
+  claim succeeds == can_pool(reports)
+  claim if succeeds { result.is_pool_of(reports, max_runs) }
+
   pool_reports(reports, max_runs)
 }
 

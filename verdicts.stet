@@ -2,7 +2,7 @@
 // buffers or running counts, so that it can be read against README.md.
 
 import ./framing { Framing, read_header }
-import ./problems { Problem }
+import ./problems { Problem, ProblemKind }
 import ./shapes { Shape, decode_record }
 
 // A record's latency is counted in its group, or else it's reported as unreadable.
@@ -116,5 +116,39 @@ pub proof fn records_carry_on<R: Shape, G: Key + Owned + Copy>(
     end = framing.stored_size(body)
     prove framing.has_record(body + more) and framing.stored_size(body + more) == end
     records_carry_on(framing, body[end..], more, group_of, latency_of)
+  }
+}
+
+pub proof fn latencies_of_joined<G: Key + Owned + Copy>(
+  first: [Verdict<G>],
+  second: [Verdict<G>],
+  group: G,
+) {
+  decreases second.size
+
+  claim latencies_in(first + second, group)
+    == latencies_in(first, group) + latencies_in(second, group)
+
+  if second.size > 0 {
+    rest = second[..second.size - 1]
+    prove identical((first + second)[..first.size + rest.size], first + rest)
+    latencies_of_joined(first, rest, group)
+  }
+}
+
+pub proof fn problems_of_joined<G: Key + Owned + Copy>(first: [Verdict<G>], second: [Verdict<G>]) {
+  decreases second.size
+
+  claim problems_in(first + second).size == problems_in(first).size + problems_in(second).size
+  claim every kind: ProblemKind {
+    problems_in(first + second).count(found => found.1.kind() == kind)
+      == problems_in(first).count(found => found.1.kind() == kind)
+        + problems_in(second).count(found => found.1.kind() == kind)
+  }
+
+  if second.size > 0 {
+    rest = second[..second.size - 1]
+    prove identical((first + second)[..first.size + rest.size], first + rest)
+    problems_of_joined(first, rest)
   }
 }
