@@ -1,9 +1,12 @@
 // Compares a candidate's report with a baseline's, group by group.
 
+part comparison_laws
+
 import unicode
-import ./changes { Verdict, change_text, judge_buckets }
+import ./changes { Verdict, change_text, exact_verdict, judge_buckets }
 import ./histogram { Bucket, Histogram, Percent }
 import ./reports { Report, edges_text, percentile_name }
+import ./verdicts { latencies_in }
 
 pub const default_tolerance: Percent = 5
 
@@ -43,8 +46,16 @@ pub fn compare_reports<G: Key + Owned + Copy>(
   percents: [Percent],
   tolerance: Percent,
 ) -> Comparison<G> {
+  claim result.compares(baseline, candidate, percents, tolerance)
+
+  names = baseline.groups.keys() + candidate.groups.keys()
   var groups = Map<G, GroupComparison>()
-  for group in baseline.groups.keys() + candidate.groups.keys() {
+  for at, group in names {
+    invariant every name: G { groups.has(name) == names[..at].has(name) }
+    invariant every name, found in groups {
+      is_right_for_group(found, baseline, candidate, name, percents, tolerance)
+    }
+
     if not groups.has(group) {
       groups[group] = compare_group(baseline, candidate, group, percents, tolerance)
     }
@@ -60,6 +71,10 @@ fn compare_group<G: Key + Owned + Copy>(
   percents: [Percent],
   tolerance: Percent,
 ) -> GroupComparison {
+  claim if baseline.groups.has(group) or candidate.groups.has(group) {
+    is_right_for_group(result, baseline, candidate, group, percents, tolerance)
+  }
+
   before = baseline.groups.get(group) else return unmatched(:new, 0, candidate.count_in(group))
   after = candidate.groups.get(group) else return unmatched(:gone, before.total, 0)
   GroupComparison {

@@ -137,6 +137,8 @@ pub fn compare<G: Key + Owned + Copy>(
   percents: [Percent] = default_percents,
   tolerance: Percent = default_tolerance,
 ) -> Comparison<G> {
+  claim result.compares(baseline, candidate, percents, tolerance)
+
   compare_reports(baseline, candidate, percents, tolerance)
 }
 
