@@ -41,7 +41,7 @@ flush   1987  18816-18943  96256-96767
 99% of reads took at most 999 ticks
 ```
 
-**A trace can be damaged and still give a report that looks right.** The format has no checksum, marker or record count, and any bytes may be a real record. Zeros after a version 1 trace are counted as commands. A bad length prefix, or two traces joined into one file, can swallow records that are never reported. So analyze each trace by itself.
+**A trace can be damaged and still give a report that looks right.** The format has no checksum, marker or record count, and any bytes may be a real record. Zeros after a version 1 trace are counted as commands. A bad length prefix, or two traces joined into one file, can swallow records that are never reported. So analyze each trace by itself, and pool the reports.
 
 To try it with no trace of your own, build the demo and its stand-in simulator:
 
@@ -50,13 +50,60 @@ To try it with no trace of your own, build the demo and its stand-in simulator:
     tmp/simulate > tmp/commands.trace
     tmp/demo < tmp/commands.trace
 
+## Is the new firmware slower?
+Pool each firmware's reports, since joining traces loses records and averaging their percentiles misleads. Then compare the two pools. With the declarations above, this `main` does that for the traces in the folders old and new, and exits with 1 if anything is slower. `stet needs src/main.stet --fix` lets it read those folders.
+
+```stet
+fn pool_folder(folder: Path) -> tracelat.Report<Kind> {
+  reports = io.list_names(folder).map(name => {
+    tracelat.analyze(io.read("{folder}/{name}"), kind_of, latency_of)
+  })
+
+  tracelat.pool(reports)
+}
+
+fn main() -> u8 {
+  comparison = tracelat.compare(pool_folder("old"), pool_folder("new"), percents: [50, 99])
+  Console.print(comparison.summary().trim_end())
+  is_slower = comparison.groups.any((_, group) => group.percentiles.any(p => p.verdict == :slower))
+  if is_slower { 1 } else { 0 }
+}
+```
+These commands make traces for it, in which the new firmware's reads take 45 ticks longer.
+
+```sh
+mkdir old new
+for seed in 1 2 3; do tmp/simulate --seed $seed > old/$seed.trace; done
+for seed in 4 5 6; do tmp/simulate --seed $seed --read-delay 45 > new/$seed.trace; done
+```
+```text
+group  measure     baseline    candidate          change  verdict
+read     count       210040       209790               -        -
+read       p50      800-803      844-847  +5.1% to +5.9%   slower
+read       p99      996-999    1040-1047  +4.1% to +5.2%   unsure
+write    count        84015        84140               -        -
+write      p50    2752-2767    2752-2767  -0.6% to +0.6%     same
+write      p99    3984-3999    3984-3999  -0.4% to +0.4%     same
+flush    count         5942         6067               -        -
+flush      p50  18944-19071  19072-19199  +0.0% to +1.4%     same
+flush      p99  29824-29951  29824-29951  -0.5% to +0.5%     same
+baseline: 3 of 300000 records couldn't be read
+candidate: 3 of 300000 records couldn't be read
+```
+
+**A verdict is about these traces, and is no test of statistical significance.** Another run of the same firmware may give another, most of all at a percentile that only a few commands lie beyond. And no `slower` doesn't mean that all is well: look at what's `unsure`, `gone` or `new`, and at the unreadable records, which could hide slow commands.
+
 ## What it offers
 | Name | What it does |
 |-|-|
 | `analyze(trace, group_of, latency_of, precision, max_runs)` | Returns a trace's `Report`. It fails only with `BadHeader` |
 | `analyze_chunks(next_chunk, group_of, latency_of, precision, max_runs)` | The same, for a trace that needn't fit in memory. The demo uses it, and reads about 35 million records (850 MB) a second |
-| `Report` | Has a `Histogram` for each of its `groups`, the first runs of `unreadable` records, the counts of all records and of unreadable ones, and `summary()` |
+| `pool(reports, max_runs)` | Returns one `Report` for all their traces, which can be pooled again. It fails with `BadPool` if there are no reports, or over 2^56 records or traces |
+| `compare(baseline, candidate, percents, tolerance)` | Returns a `Comparison` of two reports. The percentiles default to a summary's, and the tolerance to 5 percent |
+| `Report` | Has a `Histogram` for each of its `groups`, the first runs of `unreadable` records, the counts of its traces (`trace_count`), of all records and of unreadable ones, and `summary()` |
 | `Report.count_unreadable(kind)` | Counts the unreadable records of one `ProblemKind`, listed or not: `:too_short` (whatever the length), `:invalid_value`, `:cut_off` or `:no_latency` |
+| `Comparison` | Has a `GroupComparison` for each of its `groups`, the `record_count` and `unreadable_count` of its `baseline` and its `candidate`, and `summary()` |
+| `GroupComparison` | Has a `baseline_count`, a `candidate_count`, a `presence` (`:both`, `:gone` or `:new`) and `percentiles`. Each of those has its `percent`, the `baseline` and `candidate` buckets, and a `verdict` |
 | `Histogram` | Has `total`, `buckets()` and `percentile(percent)`. A `Bucket` has a `count`, and includes both its `low` and `high` edges |
 | `Decoder<Command>()` | Gives the records themselves. `push` each chunk and then call `end()`. After each of those, call `next()` until it returns none |
 
@@ -70,7 +117,13 @@ Leave no field out before the last one that you declare, or those after it get t
 
 A summary shows the first 20 of the listed runs, unless it's given a `max_runs` of its own. Its last line counts all the unreadable records that it doesn't show, as in `and 5 more (1 too short, 1 cut off, 3 no latency)`.
 
-**Memory.** A report grows with its groups, the buckets that they use, and the runs that it lists, which take about 50 bytes each.
+**Pools.** Every count adds up, and groups come in order of first appearance. A pool's precision is the lowest of its reports', and its cost follows their buckets and listed runs, not their records. It lists the runs that they list, in order, up to its own `max_runs`, which is 1,000 unless you give another. A run's `trace` counts from 0 across everything pooled, including empty traces, and its `index` and `offset` stay those within that trace. Runs from different traces never join. A summary of several traces starts each run with its trace, as in `trace 2, record 1, at byte 19: no latency`.
+
+**Verdicts.** A latency is `:slower` if it exceeds the baseline's by more than `tolerance` percent of the baseline's, `:faster` if it falls short by more than that, and otherwise `:same`. The tolerance is from 0 to 100, with up to six decimals. A percentile is known only as a bucket, so it's `:unsure` unless every pair of latencies from the two buckets gives the same verdict. Each side keeps its own precision, and analyzing at a higher one leaves less that's unsure.
+
+Groups come in the baseline's order, and then the candidate's other groups in its order. One that only the baseline has is `:gone`, one that only the candidate has is `:new`, and those have no percentiles. The table's change is the least and the greatest that the buckets allow, rounded outward to one decimal, or `-` if the baseline's latency is 0.
+
+**Memory.** A report grows with its groups, the buckets that they use, and the runs that it lists, which take 56 bytes each.
 
 **Counters that wrap.** If ticks fill a u32 that wraps around, have `latency_of` return `u64(command.complete -% command.submit)`. If they're narrower than their type, wrap at their own width, or a command that spans a wrap gets a huge latency. For the 6 bytes above, that's `(command.complete -% command.submit) % (1 << 48)`.
 

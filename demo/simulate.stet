@@ -7,6 +7,8 @@ import random
 data Options {
   commands: Size = 100_000,  // how many to write
   format: Version = 3,       // the trace's version: 1 has no length prefixes, and 3 appends fields
+  seed: u32 = 1,             // each gives a different trace
+  read_delay: u16 = 0,       // ticks to add to each read, as slower firmware might
 }
 
 type Version = u16 where 1 <= it <= 3
@@ -17,12 +19,12 @@ const base_size = 15
 
 fn main() -> u8 {
   options = cli.read<Options>("simulate") catch e { return cli.report(e) }
-  var out = concat(["CTRC"]), rng = random.new(1), now: u64 = 0
+  var out = concat(["CTRC"]), rng = random.new(options.seed), now: u64 = 0
   out.put_le16(options.format)
   out.put_le16(if options.format == 1 { base_size } else { 0 })
   for index in 0..options.commands {
     now += u64(rng.between(50, 500))
-    (opcode, latency) = next_command(edit rng)
+    (opcode, latency) = next_command(edit rng, options.read_delay)
 
     // Now and then, a bug in the firmware completes a command before it's submitted.
     complete = if index % 1_000_000 == 41_999 { now - 1 } else { now + u64(latency) }
@@ -38,10 +40,10 @@ fn main() -> u8 {
 }
 
 // Returns an opcode and a latency. One command in 200 waits for garbage collection.
-fn next_command(edit rng: random.Rng) -> (u8, Int) {
+fn next_command(edit rng: random.Rng, read_delay: u16) -> (u8, Int) {
   stall = if rng.below(200) == 0 { rng.between(20_000, 90_000) } else { 0 }
   match rng.below(100) {
-    0..=69 => (2, stall + rng.between(600, 1000))
+    0..=69 => (2, stall + read_delay + rng.between(600, 1000))
     70..=97 => (1, stall + rng.between(1500, 4000))
     else => (0, stall + rng.between(8000, 30_000))
   }

@@ -1,5 +1,5 @@
 #!/bin/sh
-# Adds the package to a fresh program, as README.md says to, and runs README.md's example there.
+# Adds the package to a fresh program, as README.md says to, and runs README.md's examples there.
 # An importer doesn't get proofs/found/, so a claim that passes here can still fail for them.
 set -e
 
@@ -7,9 +7,13 @@ package=$PWD
 work=$(mktemp -d)
 trap 'rm -rf "$work"' EXIT
 
-# Prints README.md's block of code in the given language.
+# Prints one of README.md's blocks of code, given its language and its number among those.
 readme_block() {
-  sed -n "/^\`\`\`$1\$/,/^\`\`\`\$/p" "$package/README.md" | sed '1d;$d'
+  awk -v opening='```'"$1" -v wanted="$2" '
+    $0 == "```" { inside = 0 }
+    inside { print }
+    $0 == opening { inside = ++seen == wanted }
+  ' "$package/README.md"
 }
 
 stet build demo/simulate.stet --dev -o "$work/simulate" > /dev/null
@@ -17,13 +21,27 @@ stet build demo/simulate.stet --dev -o "$work/simulate" > /dev/null
 stet new "$work/program" tool empty > /dev/null
 cd "$work/program"
 stet add "$package" perf/tracelat
-readme_block stet > src/main.stet
+readme_block stet 1 > src/main.stet
 stet prove deps
 stet prove
 stet build --dev -o "$work/example"
 
 "$work/simulate" | "$work/example" > "$work/printed"
-readme_block text | diff - "$work/printed"
+readme_block text 1 | diff - "$work/printed"
+
+# The second example has the first one's declarations, and exits with 1 since reads are slower.
+{ readme_block stet 1 | sed '/^fn main/,$d'; readme_block stet 2; } > src/main.stet
+stet needs src/main.stet --fix
+stet prove
+stet build --dev -o "$work/example"
+
+mkdir -p tmp
+cp "$work/simulate" tmp/simulate
+readme_block sh 1 | sh -e
+status=0
+"$work/example" > "$work/printed" || status=$?
+readme_block text 2 | diff - "$work/printed"
+test $status = 1
 
 # A user's functions may read a port, though the package's claims then say nothing about them.
 cat > src/main.stet <<'END'
