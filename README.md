@@ -160,15 +160,28 @@ Proved of the report from `analyze` or `analyze_chunks`:
 - There are never more than `max_runs` runs. Records are left out only if there are that many, and never from a run that's listed.
 - Neither fails unless the header is bad or `next_chunk` fails, and `analyze_chunks` returns no report until `next_chunk` has returned none.
 
-verdicts.stet and `Report.describes` in report_laws.stet say exactly what those claims mean.
+Proved of a pool:
+- It has the lowest of its reports' precisions. Its counts of traces, of records and of each kind of problem are the sums of theirs.
+- Its buckets and counts are those that one trace holding all its records would give at its precision, in whatever steps it was pooled. So its percentiles are those that sorting all the latencies finds.
+- It lists its reports' runs in order, up to its limit, and changes nothing in one but the number of its trace.
+- It's refused only if there are no reports, or over 2^56 records or traces.
+
+Proved of a comparison:
+- A verdict of slower, faster or same is the one that sorting the latencies themselves would reach, whether or not the reports are pools.
+- A verdict is unsure only if two pairs of latencies from its buckets give different verdicts.
+- It has just the groups that either report has, each with its two counts, and gone or new if one side lacks it. Each of the others has the percentiles that you asked for, in order, with each report's own bucket.
+- It has each side's counts of records and of unreadable ones.
+
+verdicts.stet, `Report.describes` in report_laws.stet, pool_laws.stet and comparison_laws.stet say exactly what those claims mean.
 
 Where the proofs stop:
 - They're about calls that return. A count that overflows, or a trace of over 2^56 bytes, is caught at run time and panics.
 - Those that involve a shape are for a stand-in shape of which nothing else is known. That each field is given its own bytes, and that a valid record isn't refused, is proved for the two records and the array in proved.stet, and is only tested for other shapes.
-- Those that involve groups are for groups that are Ints, and for the demo's.
+- Those that involve groups are for groups that are Ints, and an analysis's are also for the demo's.
+- Those that involve sorting are for groups of up to 2^48 latencies.
 - They take your functions to give the same answer for the same record, which one that reads the clock doesn't.
 - For `analyze_chunks`, the trace is the chunks that `Source.next` in sources.stet has logged. That it passes on just what `next_chunk` returned, and that `next_chunk` isn't called again after none, is only tested. When it may fail is proved of `analyze_source`, the one call that it makes. Here `stet prove` covers it only with the demo's shape and functions, and `stet prove deps` in an importer covers it with the stand-in.
 
 The compiler refuses a grouping function that changes a record, changes a variable outside it or writes a file, and a width that can't work. test/misuse.sh checks that it does.
 
-Only tested: the order of the groups, that a run of unreadable records has its first one's offset, that `max_runs` leaves both of those alone, that its default is 1,000, that a `Decoder`'s time and memory stay linear, and the text of the summary and the errors, including the counts in the summary's last line. The limit on runs is proved, but an analysis's memory in bytes is only measured by hand. test/importer.sh adds the package to a fresh program, proves its claims there, and checks that the example above prints what's shown.
+Only tested: the order of the groups, that a run of unreadable records has its first one's offset, that `max_runs` leaves both of those alone, that its default is 1,000, that a `Decoder`'s time and memory stay linear, and the text of the summary and the errors, including the counts in the summary's last line. So are the order of a pool's and a comparison's groups, their defaults, a pool's cost, and the text of a comparison's table, including its changes. The limit on runs is proved, but an analysis's memory in bytes is only measured by hand. test/importer.sh adds the package to a fresh program, proves its claims there, and checks that the examples above print what's shown.
