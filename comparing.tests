@@ -191,3 +191,15 @@ test "a verdict on two pools is the one that sorting their latencies reaches" (
     :unsure => expect min(baseline.precision, candidate.precision) < 10
   }
 }
+
+fn size_class(latency: u64) -> Text { "{latency.bit_width()} bits" }
+
+test "groups can be of any type of key, such as text" {
+  reports = [1, 2, 3].map(latency => {
+    analyze(prefixed_trace([u64(latency).le_bytes().list()]), size_class, n => n)
+  })
+
+  comparison = compare(pool(reports[..2]), pool(reports[1..]), percents: [100])
+  expect comparison.groups.keys() == ["1 bits", "2 bits"]
+  expect comparison.groups["2 bits"].percentiles[0].verdict == :slower
+}

@@ -1,15 +1,12 @@
 // Pools and compares reports that are large in each way that costs time.
 import tracelat
 
-// The report of a trace whose records are these numbers. Each is its own latency, apart from 0.
-fn report_of(
-  numbers: [u64],
-  group_of: readonly fn(u64) -> Text,
-  precision: tracelat.Precision,
-) -> tracelat.Report<Text> {
+// The report of a trace whose records are these numbers, all in one group. Each is its own latency,
+// apart from 0, which has none.
+fn report_of(numbers: [u64], group: Int, precision: tracelat.Precision) -> tracelat.Report<Int> {
   var trace = concat(["CTRC", [1, 0, 8, 0]])
   for number in numbers { trace.put_le64(number) }
-  tracelat.analyze(trace, group_of, n => if n == 0 { none } else { n }, precision)
+  tracelat.analyze(trace, (_: u64) => group, n => if n == 0 { none } else { n }, precision)
 }
 
 // It uses every bucket of the finest precision but the first.
@@ -19,16 +16,17 @@ fn has_right_buckets() -> Bool {
     for kept in (1 << 16)..(2 << 16) { lows.push(u64(kept) << shift) }
   }
 
-  finest = report_of(lows, _ => "all", precision: 16)
-  coarse = report_of(lows, _ => "all", precision: 7)
+  finest = report_of(lows, group: 0, precision: 16)
+  coarse = report_of(lows, group: 0, precision: 7)
   doubled = tracelat.pool([finest, finest])
-  tracelat.pool([doubled, coarse]).groups == report_of(lows + lows + lows, _ => "all", 7).groups
-    and tracelat.compare(finest, doubled).groups["all"].percentiles.all(p => p.verdict == :same)
+  tracelat.pool([doubled, coarse]).groups
+      == report_of(lows + lows + lows, group: 0, precision: 7).groups
+    and tracelat.compare(finest, doubled).groups[0].percentiles.all(p => p.verdict == :same)
 }
 
 // Each report has a run and a group of its own, so a pool that copied itself would take hours.
 fn has_right_groups() -> Bool {
-  reports = List.filled_by(200_000, at => report_of([0, u64(at + 1)], n => "queue {n}", 7))
+  reports = List.filled_by(200_000, at => report_of([0, 100], group: at, precision: 7))
   pooled = tracelat.pool(reports, max_runs: Int.max_value())
   pooled.groups.size == 200_000
     and pooled.unreadable.last()?.trace == 199_999
