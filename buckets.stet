@@ -113,7 +113,6 @@ pub proof fn buckets_nest(latency: u64, precision: Precision, coarser: Precision
     small_latencies_are_exact(latency, precision)
   } else {
     power = latency.bit_width() - 1
-    prove precision < power < 64 and 1 << power <= latency < 2 << power
     doublings_are_cut_evenly(latency, power, precision)
     doublings_are_cut_evenly(latency, power, coarser)
     prove (latency >> (power - coarser)) << (power - coarser)

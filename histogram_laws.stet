@@ -97,6 +97,8 @@ pub proof fn coarser_counts_are_exact(
 
   precision = histogram.precision
   entries = histogram.counts.entry_list()
+
+  // Each bucket counts the latencies whose index is its own.
   prove every own in 0..bucket_count(precision) {
     histogram.count_at(own) == latencies.count(latency => index_of(latency, precision) == own)
   } by {

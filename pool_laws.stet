@@ -153,8 +153,6 @@ proof fn problems_are_counted_by_kind<G: Key + Owned + Copy>(
 
   claim every kind: ProblemKind {
     report.count_unreadable(kind) == problems.count(found => found.1.kind() == kind)
-  } by {
-    cases kind
   }
 }
 

@@ -131,7 +131,6 @@ pub proof fn latencies_of_joined<G: Key + Owned + Copy>(
 
   if second.size > 0 {
     rest = second[..second.size - 1]
-    prove identical((first + second)[..first.size + rest.size], first + rest)
     latencies_of_joined(first, rest, group)
   }
 }
@@ -148,7 +147,6 @@ pub proof fn problems_of_joined<G: Key + Owned + Copy>(first: [Verdict<G>], seco
 
   if second.size > 0 {
     rest = second[..second.size - 1]
-    prove identical((first + second)[..first.size + rest.size], first + rest)
     problems_of_joined(first, rest)
   }
 }
