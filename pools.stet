@@ -22,6 +22,8 @@ pub fn pool_reports<G: Key + Owned + Copy>(reports: [Report<G>], max_runs: RunLi
   claim if succeeds { result.is_pool_of(reports, max_runs) }
 
   precision = reports.map(report => report.precision).min() else fail BadPool.no_reports
+
+  // A new report covers one empty trace, so traces counts only those that have been pooled.
   var pooled = new_report<G>(precision), traces: Size = 0
   for at, report in reports {
     invariant pooled.precision == precision
