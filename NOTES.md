@@ -1,7 +1,15 @@
 # Notes
 
 ## Open questions
-None.
+1. Is `unsure` the right overall verdict when an unsure percentile could change it? The ticket for
+   the overall verdict passes over those, and so asks for `same` or `faster` where sorting the
+   latencies may find `slower`, or for `same` where it may find `faster`. That would break rule 11,
+   so there the overall verdict is `unsure`.
+2. Should README.md's example exit with 1 for an overall `unsure`? It exits with 0, as it did when
+   only a percentile could be unsure, since the ticket names just `slower` and no verdict.
+3. May `Comparison` gain a field for its tolerance? A program whose pattern names all its fields
+   would stop building, so it has none. The cost is that two sides of different precisions can be
+   `unsure` overall where `faster` is true: see the last of the other rules.
 
 ## Rules that must always hold
 1. The fields that I declared decode to the same values, whether or not a newer writer appended more.
@@ -19,6 +27,8 @@ None.
     precision, in whatever steps it was pooled.
 11. A verdict of slower, faster or same is always the one that I'd reach by sorting the latencies
     themselves.
+12. One slower percentile always makes the overall verdict slower.
+13. The overall verdict doesn't depend on the order of the groups or of the percentiles.
 
 ## Other rules
 - The decoder never guesses at damage, since any bytes may be a real record, and the format gets no
@@ -46,3 +56,6 @@ None.
   has only the counts.
 - A comparison's change is given once only if its least and greatest are equal after rounding, and
   one that rounds up to zero is `+0.0%`.
+- An unsure percentile is taken to be possibly slower if its candidate's bucket has a latency above
+  one in its baseline's. If both sides have one precision, that's just when it could be slower. If
+  they don't, it includes overlapping buckets whose greatest change is within the tolerance.
