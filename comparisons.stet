@@ -105,6 +105,26 @@ fn record_counts<G: Key + Owned + Copy>(report: Report<G>) -> RecordCounts {
   RecordCounts { record_count: report.record_count, unreadable_count: report.unreadable_count }
 }
 
+// Returns slower if any percentile of any group is, or else faster if any is, or else same. It's
+// unsure if an unsure percentile could change that, and none if no percentile was compared.
+pub fn Comparison.overall_verdict(self) -> Verdict? {
+  if not @has_percentile(_ => true) { return none }
+  if @has_percentile(row => row.verdict == :slower) { return :slower }
+  if @has_percentile(may_be_slower) { return :unsure }
+  if @has_percentile(row => row.verdict == :faster) { return :faster }
+  if @has_percentile(row => row.verdict == :unsure) { return :unsure }
+  :same
+}
+
+fn Comparison.has_percentile(self, is_wanted: fn(PercentileComparison) -> Bool) -> Bool {
+  @groups.any((_, group) => group.percentiles.any(is_wanted))
+}
+
+// Any other unsure percentile is either faster or the same, whatever the tolerance was.
+fn may_be_slower(row: PercentileComparison) -> Bool {
+  row.verdict == :unsure and row.candidate.high > row.baseline.low
+}
+
 // Returns a table with each group's counts and then its percentiles, and each side's unreadable
 // records.
 pub fn Comparison.summary<G: Key + Owned + Copy + Shown>(self) -> Text {

@@ -1,0 +1,163 @@
+// A comparison's overall verdict, with README.md's shape and functions.
+
+import ./commands { Kind, backward, report_of, timed }
+import ./tracelat { Comparison, Percent, Precision, Report, Verdict, compare, pool }
+
+const old_trace = [timed(:read, 100), timed(:read, 200), timed(:write, 50)]
+const new_trace = [timed(:read, 80), timed(:read, 220), timed(:write, 40)]
+
+fn mixed(percents: [Percent], tolerance: Percent = 5) -> Comparison<Kind> {
+  compare(report_of(old_trace), report_of(new_trace), percents, tolerance)
+}
+
+fn one_read(latency: u64) -> Report<Kind> { report_of([timed(:read, latency)]) }
+
+test "one slower percentile outweighs any that are faster, in any order" {
+  baseline = report_of(each(old_trace, [old_trace[2], old_trace[0], old_trace[1]]))
+  candidate = report_of(each(new_trace, [new_trace[2], new_trace[0], new_trace[1]]))
+  expect compare(baseline, candidate, [50, 100]).overall_verdict() == :slower
+  expect compare(baseline, candidate, [100, 50]).overall_verdict() == :slower
+}
+
+test "the overall verdict goes by the percentiles and the tolerance that were given" {
+  expect mixed([50]).overall_verdict() == :faster
+  expect mixed([50, 100], tolerance: 10).overall_verdict() == :faster
+  expect mixed([50, 100], tolerance: 20).overall_verdict() == :same
+}
+
+test "one read on each side gives its own verdict" {
+  expect compare(one_read(1000), one_read(1010)).overall_verdict() == :same
+  expect compare(one_read(1000), one_read(1200)).overall_verdict() == :slower
+  expect compare(one_read(1000), one_read(900)).overall_verdict() == :faster
+}
+
+test "groups that are gone or new, and unreadable records, don't affect the overall verdict" {
+  comparison = compare(
+    report_of([timed(:read, 100), timed(:flush, 7)]),
+    report_of([timed(:read, 100), timed(:write, 200), backward]),
+  )
+
+  expect comparison.overall_verdict() == :same
+}
+
+test "there's no overall verdict if no percentile was compared" {
+  comparison = each(
+    compare(one_read(100), report_of([])),
+    compare(one_read(100), report_of([timed(:write, 100)])),
+    compare(report_of([]), report_of([])),
+    mixed([]),
+  )
+
+  expect comparison.overall_verdict() is none
+}
+
+test "pools have an overall verdict" {
+  baseline = pool([one_read(100), one_read(100)])
+  candidate = pool([one_read(100), one_read(200)])
+  expect compare(baseline, candidate, [50]).overall_verdict() == :same
+  expect compare(baseline, candidate).overall_verdict() == :slower
+}
+
+// Compares a read and a write with the baseline's, which took 100 and 2000.
+fn against_baseline(read: u64, write: u64, precision: Precision = 7) -> Comparison<Kind> {
+  compare(
+    report_of([timed(:read, 100), timed(:write, 2000)]),
+    report_of([timed(:read, read), timed(:write, write)], precision),
+  )
+}
+
+test "an unsure percentile that may be slower leaves only slower sure" {
+  // These share a bucket, and only the second is over 5% slower.
+  write: u64 = each(2100, 2101)
+  expect against_baseline(100, write).groups[:write].percentiles[0].verdict == :unsure
+  expect against_baseline(120, write).overall_verdict() == :slower
+  expect against_baseline(100, write).overall_verdict() == :unsure
+  expect against_baseline(80, write).overall_verdict() == :unsure
+}
+
+test "an unsure percentile that can't be slower leaves faster sure too" {
+  // These share a bucket, and only the second is over 5% faster.
+  write: u64 = each(1900, 1899)
+  expect against_baseline(100, write).groups[:write].percentiles[0].verdict == :unsure
+  expect against_baseline(120, write).overall_verdict() == :slower
+  expect against_baseline(100, write).overall_verdict() == :unsure
+  expect against_baseline(80, write).overall_verdict() == :faster
+}
+
+test "an unsure percentile whose buckets overlap is taken to be possibly slower" {
+  // The writes are 2000-2007 and 1792-2047, which is at most 2.4% slower. See NOTES.md.
+  comparison = against_baseline(50, 2000, precision: 2)
+  expect comparison.groups[:read].percentiles[0].verdict == :faster
+  expect comparison.overall_verdict() == :unsure
+}
+
+// These are close together, so that each verdict is common.
+type Nearby = u64 where 950 <= it <= 1050
+type Slight = Int where 0 <= it <= 8
+type Whole = Int where 0 <= it <= 100
+
+data Timing { kind: Kind, latency: Nearby }
+
+fn report_from(timings: [Timing], precision: Precision) -> Report<Kind> {
+  report_of(timings.map(timing => timed(timing.kind, timing.latency)), precision)
+}
+
+fn sorted_percentile(timings: [Timing], kind: Kind, percent: Whole) -> Int? {
+  sorted = timings.filter(timing => timing.kind == kind).map(timing => Int(timing.latency)).sorted()
+  sorted.get(max((sorted.size * percent).ceil_div(100), 1) - 1)
+}
+
+// The overall verdict on latencies that are known exactly.
+fn by_sorting(old: [Timing], new: [Timing], percents: [Whole], tolerance: Slight) -> Verdict? {
+  var pairs = List<(Int, Int)>()
+  for kind in Kind.all {
+    for percent in percents {
+      before = sorted_percentile(old, kind, percent) else continue
+      after = sorted_percentile(new, kind, percent) else continue
+      pairs.push((before, after))
+    }
+  }
+
+  if pairs.is_empty() { return none }
+  if pairs.any(((before, after)) => after * 100 > before * (100 + tolerance)) { return :slower }
+  if pairs.any(((before, after)) => after * 100 < before * (100 - tolerance)) { return :faster }
+  :same
+}
+
+test "an overall verdict is the one that sorting the latencies reaches, in any order" (
+  before: [Timing],
+  after: [Timing],
+  precisions: (Precision, Precision),
+  wholes: [Whole],
+  tolerance: Slight,
+) {
+  percents = wholes.map(whole => Percent(whole))
+  found = compare(
+    report_from(before, precisions.0),
+    report_from(after, precisions.1),
+    percents,
+    Percent(tolerance),
+  ).overall_verdict()
+
+  expected = by_sorting(before, after, wholes, tolerance)
+  if found == :unsure {
+    expect expected is not none and min(precisions.0, precisions.1) < 10
+  } else {
+    expect found == expected
+  }
+
+  reordered = compare(
+    report_from(before.reversed(), precisions.0),
+    report_from(after.reversed(), precisions.1),
+    percents.reversed(),
+    Percent(tolerance),
+  )
+
+  expect reordered.overall_verdict() == found
+}
+
+test "a pattern can still name just a comparison's three fields" {
+  comparison = mixed([50])
+  Comparison { groups, baseline, candidate } = comparison
+  expect (groups.size, baseline.record_count, candidate.record_count) == (2, 3, 3)
+}
