@@ -89,6 +89,7 @@ flush      p50  18944-19071  19072-19199  +0.0% to +1.4%     same
 flush      p99  29824-29951  29824-29951  -0.5% to +0.5%     same
 baseline: 3 of 300000 records couldn't be read
 candidate: 3 of 300000 records couldn't be read
+overall: slower
 ```
 
 **A verdict is about these traces, and is no test of statistical significance.** Another run of the same firmware may give another, most of all at a percentile that only a few commands lie beyond. And no `slower` doesn't mean that all is well: look at what's `unsure`, `gone` or `new`, and at the unreadable records, which could hide slow commands.

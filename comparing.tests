@@ -57,6 +57,7 @@ test "a comparison prints as a table" {
     other    count          0          1                 -      new
     baseline: 0 of 5 records couldn't be read
     candidate: 1 of 6 records couldn't be read
+    overall: slower
 
     """
 }
@@ -66,6 +67,7 @@ test "reports with no groups still give their unreadable records, listed or not"
     group  measure  baseline  candidate  change  verdict
     baseline: 2 of 2 records couldn't be read
     candidate: 0 of 0 records couldn't be read
+    overall: -
 
     """
 }

@@ -125,8 +125,8 @@ fn may_be_slower(row: PercentileComparison) -> Bool {
   row.verdict == :unsure and row.candidate.high > row.baseline.low
 }
 
-// Returns a table with each group's counts and then its percentiles, and each side's unreadable
-// records.
+// Returns a table with each group's counts and then its percentiles, each side's unreadable
+// records, and the overall verdict.
 pub fn Comparison.summary<G: Key + Owned + Copy + Shown>(self) -> Text {
   var rows: List<List<Text>> = [["group", "measure", "baseline", "candidate", "change", "verdict"]]
   for name, group in @groups {
@@ -158,5 +158,6 @@ pub fn Comparison.summary<G: Key + Owned + Copy + Shown>(self) -> Text {
     )
   }
 
+  text.add("overall: {@overall_verdict()?.name else "-"}\n")
   text
 }

@@ -12,6 +12,25 @@ fn mixed(percents: [Percent], tolerance: Percent = 5) -> Comparison<Kind> {
 
 fn one_read(latency: u64) -> Report<Kind> { report_of([timed(:read, latency)]) }
 
+test "a comparison prints its overall verdict last" {
+  expect mixed([50, 100]).summary() == """
+    group  measure  baseline  candidate  change  verdict
+    read     count         2          2       -        -
+    read       p50       100         80  -20.0%   faster
+    read      p100       200        220  +10.0%   slower
+    write    count         1          1       -        -
+    write      p50        50         40  -20.0%   faster
+    write     p100        50         40  -20.0%   faster
+    baseline: 0 of 3 records couldn't be read
+    candidate: 0 of 3 records couldn't be read
+    overall: slower
+
+    """
+
+  expect mixed([50]).summary().ends_with("\noverall: faster\n")
+  expect compare(one_read(2000), one_read(2100)).summary().ends_with("\noverall: unsure\n")
+}
+
 test "one slower percentile outweighs any that are faster, in any order" {
   baseline = report_of(each(old_trace, [old_trace[2], old_trace[0], old_trace[1]]))
   candidate = report_of(each(new_trace, [new_trace[2], new_trace[0], new_trace[1]]))
@@ -38,6 +57,8 @@ test "groups that are gone or new, and unreadable records, don't affect the over
   )
 
   expect comparison.overall_verdict() == :same
+  expect comparison.summary().lines().last_items(2)
+    == ["candidate: 1 of 3 records couldn't be read", "overall: same"]
 }
 
 test "there's no overall verdict if no percentile was compared" {
@@ -49,6 +70,7 @@ test "there's no overall verdict if no percentile was compared" {
   )
 
   expect comparison.overall_verdict() is none
+  expect comparison.summary().ends_with("\noverall: -\n")
 }
 
 test "pools have an overall verdict" {

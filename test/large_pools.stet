@@ -28,9 +28,11 @@ fn has_right_buckets() -> Bool {
 fn has_right_groups() -> Bool {
   reports = List.filled_by(200_000, at => report_of([0, 100], group: at, precision: 7))
   pooled = tracelat.pool(reports, max_runs: Int.max_value())
+  summary = tracelat.compare(pooled, pooled).summary()
   pooled.groups.size == 200_000
     and pooled.unreadable.last()?.trace == 199_999
-    and tracelat.compare(pooled, pooled).summary().lines().size == 1 + 200_000 * 6 + 2
+    and summary.lines().size == 1 + 200_000 * 6 + 3
+    and summary.ends_with("overall: same\n")
 }
 
 fn main() {
