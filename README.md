@@ -51,7 +51,7 @@ To try it with no trace of your own, build the demo and its stand-in simulator:
     tmp/demo < tmp/commands.trace
 
 ## Is the new firmware slower?
-Pool each firmware's reports, since joining traces loses records and averaging their percentiles misleads. Then compare the two pools. With the declarations above, this `main` does that for the traces in the folders old and new, and exits with 1 if anything is slower. `stet needs src/main.stet --fix` lets it read those folders.
+Pool each firmware's reports, since joining traces loses records and averaging their percentiles misleads. Then compare the two pools. With the declarations above, this `main` does that for the traces in the folders old and new, and exits with 1 if the overall verdict is slower, or if there's none because nothing was compared. `stet needs src/main.stet --fix` lets it read those folders.
 
 ```stet
 fn pool_folder(folder: Path) -> tracelat.Report<Kind> {
@@ -65,8 +65,10 @@ fn pool_folder(folder: Path) -> tracelat.Report<Kind> {
 fn main() -> u8 {
   comparison = tracelat.compare(pool_folder("old"), pool_folder("new"), percents: [50, 99])
   Console.print(comparison.summary().trim_end())
-  is_slower = comparison.groups.any((_, group) => group.percentiles.any(p => p.verdict == :slower))
-  if is_slower { 1 } else { 0 }
+  match comparison.overall_verdict() {
+    :slower | none => 1
+    :faster | :same | :unsure => 0
+  }
 }
 ```
 These commands make traces for it, in which the new firmware's reads take 45 ticks longer.
@@ -92,7 +94,9 @@ candidate: 3 of 300000 records couldn't be read
 overall: slower
 ```
 
-**A verdict is about these traces, and is no test of statistical significance.** Another run of the same firmware may give another, most of all at a percentile that only a few commands lie beyond. And no `slower` doesn't mean that all is well: look at what's `unsure`, `gone` or `new`, and at the unreadable records, which could hide slow commands.
+**A verdict is about these traces, and is no test of statistical significance.** Another run of the same firmware may give another, most of all at a percentile that only a few commands lie beyond.
+
+**The overall verdict leaves out groups that are `gone` or `new`, unreadable records, and the percentiles that you didn't ask for.** Any of those could hide slow commands, so `same` or `faster` doesn't mean that all is well. And `unsure` may be slower, though this example exits with 0 for it.
 
 ## What it offers
 | Name | What it does |
@@ -104,6 +108,7 @@ overall: slower
 | `Report` | Has a `Histogram` for each of its `groups`, the first runs of `unreadable` records, the counts of its traces (`trace_count`), of all records and of unreadable ones, and `summary()` |
 | `Report.count_unreadable(kind)` | Counts the unreadable records of one `ProblemKind`, listed or not: `:too_short` (whatever the length), `:invalid_value`, `:cut_off` or `:no_latency` |
 | `Comparison` | Has a `GroupComparison` for each of its `groups`, the `record_count` and `unreadable_count` of its `baseline` and its `candidate`, and `summary()` |
+| `Comparison.overall_verdict()` | Returns one `Verdict` for all the percentiles of all the groups, or none if no percentile was compared |
 | `GroupComparison` | Has a `baseline_count`, a `candidate_count`, a `presence` (`:both`, `:gone` or `:new`) and `percentiles`. Each of those has its `percent`, the `baseline` and `candidate` buckets, and a `verdict` |
 | `Histogram` | Has `total`, `buckets()` and `percentile(percent)`. A `Bucket` has a `count`, and includes both its `low` and `high` edges |
 | `Decoder<Command>()` | Gives the records themselves. `push` each chunk and then call `end()`. After each of those, call `next()` until it returns none |
@@ -123,6 +128,8 @@ A summary shows the first 20 of the listed runs, unless it's given a `max_runs` 
 **Verdicts.** A latency is `:slower` if it exceeds the baseline's by more than `tolerance` percent of the baseline's, `:faster` if it falls short by more than that, and otherwise `:same`. The tolerance is from 0 to 100, with up to six decimals. A percentile is known only as a bucket, so it's `:unsure` unless every pair of latencies from the two buckets gives the same verdict. Each side keeps its own precision, and analyzing at a higher one leaves less that's unsure.
 
 Groups come in the baseline's order, and then the candidate's other groups in its order. One that only the baseline has is `:gone`, one that only the candidate has is `:new`, and those have no percentiles. The table's change is the least and the greatest that the buckets allow, rounded outward to one decimal, or `-` if the baseline's latency is 0.
+
+**The overall verdict** is `:slower` if any percentile of any group is slower, however many are faster. Otherwise it's `:faster` if any is faster, and otherwise `:same`. But it's `:unsure` if an unsure percentile could change that: one that may be slower, or any at all if none is faster. Where the sides' precisions differ, one whose two buckets overlap can count as possibly slower, even if its greatest change is within the tolerance. There's no overall verdict if the sides share no group, or you asked for no percentiles. A summary's last line gives it, as in `overall: slower`, or is `overall: -`.
 
 **Memory.** A report grows with its groups, the buckets that they use, and the runs that it lists, which take 56 bytes each.
 

@@ -43,6 +43,19 @@ status=0
 readme_block text 2 | diff - "$work/printed"
 test $status = 1
 
+# It also exits with 1 if the new firmware's traces are just headers, so that nothing is compared.
+for seed in 4 5 6; do head -c 8 old/1.trace > new/$seed.trace; done
+status=0
+"$work/example" > "$work/printed" || status=$?
+test "$(tail -n 1 "$work/printed")" = "overall: -"
+test $status = 1
+
+# It exits with 0 if they're the old firmware's.
+rm new/*.trace
+cp old/*.trace new
+"$work/example" > "$work/printed"
+test "$(tail -n 1 "$work/printed")" = "overall: same"
+
 # A user's functions may read a port, though the package's claims then say nothing about them.
 cat > src/main.stet <<'END'
 import io
