@@ -175,12 +175,15 @@ Proved of a pool:
 - It's refused only if there are no reports, or over 2^56 records or traces.
 
 Proved of a comparison:
-- A verdict of slower, faster or same is the one that sorting the latencies themselves would reach, whether or not the reports are pools.
-- A verdict is unsure only if two pairs of latencies from its buckets give different verdicts.
+- A verdict of slower, faster or same, for a percentile or overall, is the one that sorting the latencies themselves would reach, whether or not the reports are pools.
+- A percentile's verdict is unsure only if two pairs of latencies from its buckets give different verdicts.
 - It has just the groups that either report has, each with its two counts, and gone or new if one side lacks it. Each of the others has the percentiles that you asked for, in order, with each report's own bucket.
 - It has each side's counts of records and of unreadable ones.
+- The overall verdict is slower just when some percentile is. It's faster only if one is faster, same only if all are the same, and unsure only if one is unsure.
+- There's an overall verdict just when the sides share a group and you asked for a percentile.
+- The overall verdict doesn't depend on the order of either report's groups, or of the percentiles.
 
-verdicts.stet, `Report.describes` in report_laws.stet, pool_laws.stet and comparison_laws.stet say exactly what those claims mean.
+verdicts.stet, `Report.describes` in report_laws.stet, pool_laws.stet, comparison_laws.stet and overall_laws.stet say exactly what those claims mean.
 
 Where the proofs stop:
 - They're about calls that return. A count that overflows, or a trace of over 2^56 bytes, is caught at run time and panics.
@@ -192,4 +195,4 @@ Where the proofs stop:
 
 The compiler refuses a grouping function that changes a record, changes a variable outside it or writes a file, and a width that can't work. test/misuse.sh checks that it does.
 
-Only tested: the order of the groups, that a run of unreadable records has its first one's offset, that `max_runs` leaves both of those alone, that its default is 1,000, that a `Decoder`'s time and memory stay linear, and the text of the summary and the errors, including the counts in the summary's last line. So are the order of a pool's and a comparison's groups, their defaults, a pool's cost, and the text of a comparison's table, including its changes. The limit on runs is proved, but an analysis's memory in bytes is only measured by hand. test/importer.sh adds the package to a fresh program, proves its claims there, and checks that the examples above print what's shown.
+Only tested: the order of the groups, that a run of unreadable records has its first one's offset, that `max_runs` leaves both of those alone, that its default is 1,000, that a `Decoder`'s time and memory stay linear, and the text of the summary and the errors, including the counts in the summary's last line. So are the order of a pool's and a comparison's groups, their defaults, a pool's cost, and the text of a comparison's table, including its changes and its last line. The limit on runs is proved, but an analysis's memory in bytes is only measured by hand. test/importer.sh adds the package to a fresh program, proves its claims there, and checks that the examples above print what's shown.

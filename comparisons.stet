@@ -1,6 +1,6 @@
 // Compares a candidate's report with a baseline's, group by group.
 
-part comparison_laws
+part comparison_laws, overall_laws
 
 import unicode
 import ./changes { Verdict, change_text, exact_verdict, judge_buckets }

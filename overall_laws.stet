@@ -1,0 +1,221 @@
+// What a comparison's overall verdict says about its percentiles, and about the latencies.
+
+part of comparisons
+
+spec fn Comparison.has_verdict(self, verdict: Verdict) -> Bool {
+  any _, found in @groups {
+    any row in found.percentiles { row.verdict == verdict }
+  }
+}
+
+// Slower outranks faster, and faster outranks same. Only an unsure percentile makes it unsure.
+pub proof fn overall_follows_the_percentiles<G: Key + Owned + Copy>(comparison: Comparison<G>) {
+  spec overall = comparison.overall_verdict()
+
+  claim (overall == :slower) == comparison.has_verdict(:slower)
+  claim if overall == :faster { comparison.has_verdict(:faster) }
+  claim if overall == :same {
+    not comparison.has_verdict(:faster) and not comparison.has_verdict(:unsure)
+  }
+
+  claim if overall == :unsure { comparison.has_verdict(:unsure) }
+}
+
+// A comparison of nothing never passes for same, and any other has an overall verdict.
+pub proof fn overall_needs_a_shared_group<G: Key + Owned + Copy>(
+  comparison: Comparison<G>,
+  baseline: Report<G>,
+  candidate: Report<G>,
+  percents: [Percent],
+  tolerance: Percent,
+) {
+  require comparison.compares(baseline, candidate, percents, tolerance)
+
+  claim (comparison.overall_verdict() is not none)
+    == (percents.size > 0
+      and any group: G { baseline.groups.has(group) and candidate.groups.has(group) })
+}
+
+// The order of each side's groups doesn't affect it, and nor does the order of the percentiles.
+pub proof fn overall_ignores_order<G: Key + Owned + Copy>(
+  comparison: Comparison<G>,
+  baseline: Report<G>,
+  candidate: Report<G>,
+  percents: [Percent],
+  other: Comparison<G>,
+  other_baseline: Report<G>,
+  other_candidate: Report<G>,
+  other_percents: [Percent],
+  tolerance: Percent,
+) {
+  require comparison.compares(baseline, candidate, percents, tolerance)
+  require other.compares(other_baseline, other_candidate, other_percents, tolerance)
+  require is_permutation(percents, other_percents)
+  require every group: G {
+    identical(baseline.groups.get(group), other_baseline.groups.get(group))
+      and identical(candidate.groups.get(group), other_candidate.groups.get(group))
+  }
+
+  claim comparison.overall_verdict() == other.overall_verdict()
+
+  prove comparison.has_rows_of(other) by {
+    prove every at in 0..other_percents.size { percents.has(other_percents[at]) }
+    prove every group, found in other.groups {
+      every at, row in found.percentiles {
+        percents.find(other_percents[at]) is some(own_at)
+          and comparison.groups.get(group) is some(own)
+          and own.percentiles.get(own_at) == row
+      }
+    }
+  }
+
+  prove other.has_rows_of(comparison) by {
+    prove every at in 0..percents.size { other_percents.has(percents[at]) }
+    prove every group, found in comparison.groups {
+      every at, row in found.percentiles {
+        other_percents.find(percents[at]) is some(own_at)
+          and other.groups.get(group) is some(own)
+          and own.percentiles.get(own_at) == row
+      }
+    }
+  }
+
+  same_rows_agree(comparison, other)
+}
+
+spec fn Comparison.has_rows_of(self, other: Comparison<G>) -> Bool {
+  every group, found in other.groups {
+    every row in found.percentiles { @groups.get(group) is some(own) and own.percentiles.has(row) }
+  }
+}
+
+proof fn same_rows_agree<G: Key + Owned + Copy>(first: Comparison<G>, second: Comparison<G>) {
+  require first.has_rows_of(second), second.has_rows_of(first)
+
+  claim first.overall_verdict() == second.overall_verdict()
+}
+
+// Some percentile of a group that both sides have gets this verdict, if its latencies are sorted.
+spec fn sorting_finds<G: Key + Owned + Copy>(
+  verdict: Verdict,
+  baseline_records: [verdicts.Verdict<G>],
+  candidate_records: [verdicts.Verdict<G>],
+  percents: [Percent],
+  tolerance: Percent,
+) -> Bool {
+  any group: G {
+    any at in 0..percents.size {
+      sorted_verdict(baseline_records, candidate_records, group, percents[at], tolerance) == verdict
+    }
+  }
+}
+
+// It's none if either side lacks the group.
+spec fn sorted_verdict<G: Key + Owned + Copy>(
+  baseline_records: [verdicts.Verdict<G>],
+  candidate_records: [verdicts.Verdict<G>],
+  group: G,
+  percent: Percent,
+  tolerance: Percent,
+) -> Verdict? {
+  before = try sorted_percentile(latencies_in(baseline_records, group), percent)
+  after = try sorted_percentile(latencies_in(candidate_records, group), percent)
+  exact_verdict(before, after, tolerance)
+}
+
+spec fn sorted_percentile(latencies: [u64], percent: Percent) -> u64? {
+  if not 1 <= latencies.size <= 1 << 48 { return none }
+  latencies.sorted()[nearest_rank(latencies.size, percent) - 1]
+}
+
+// Any overall verdict but unsure is the one that sorting the latencies themselves would reach. So
+// it's never same or faster when some percentile is really slower.
+pub proof fn overall_is_found_by_sorting<G: Key + Owned + Copy>(
+  comparison: Comparison<G>,
+  baseline: Report<G>,
+  candidate: Report<G>,
+  percents: [Percent],
+  tolerance: Percent,
+  baseline_records: [verdicts.Verdict<G>],
+  candidate_records: [verdicts.Verdict<G>],
+) {
+  spec is_slower = sorting_finds(:slower, baseline_records, candidate_records, percents, tolerance)
+  spec is_faster = sorting_finds(:faster, baseline_records, candidate_records, percents, tolerance)
+
+  require comparison.compares(baseline, candidate, percents, tolerance)
+  require baseline.tallies(baseline_records), candidate.tallies(candidate_records)
+
+  // No list that can be sorted is longer.
+  require every group: G {
+    latencies_in(baseline_records, group).size <= 1 << 48
+      and latencies_in(candidate_records, group).size <= 1 << 48
+  }
+
+  claim if comparison.overall_verdict() == :slower { is_slower }
+  claim if comparison.overall_verdict() == :faster { is_faster and not is_slower }
+  claim if comparison.overall_verdict() == :same { not is_faster and not is_slower }
+
+  prove every group, found in comparison.groups {
+    every at, row in found.percentiles {
+      row.verdict == :unsure
+        or row.verdict
+          == sorted_verdict(baseline_records, candidate_records, group, percents[at], tolerance)
+    }
+  } by {
+    a_verdict_is_found_by_sorting(
+      comparison, baseline, candidate, percents, tolerance, baseline_records, candidate_records,
+      group, at,
+    )
+  }
+
+  prove every group: G {
+    every at in 0..percents.size {
+      match sorted_verdict(baseline_records, candidate_records, group, percents[at], tolerance) {
+        :slower => comparison.overall_verdict() != :faster and comparison.overall_verdict() != :same
+        :faster => comparison.overall_verdict() != :same
+        else => true
+      }
+    }
+  } by {
+    no_change_is_hidden(
+      comparison, baseline, candidate, percents, tolerance, baseline_records, candidate_records,
+      group, at,
+    )
+  }
+}
+
+// What an overall verdict of faster or same rules out for one percentile's sorted latencies.
+proof fn no_change_is_hidden<G: Key + Owned + Copy>(
+  comparison: Comparison<G>,
+  baseline: Report<G>,
+  candidate: Report<G>,
+  percents: [Percent],
+  tolerance: Percent,
+  baseline_records: [verdicts.Verdict<G>],
+  candidate_records: [verdicts.Verdict<G>],
+  group: G,
+  at: Int,
+) {
+  require comparison.compares(baseline, candidate, percents, tolerance)
+  require baseline.tallies(baseline_records), candidate.tallies(candidate_records)
+  require 0 <= at < percents.size
+
+  spec sorted = sorted_verdict(baseline_records, candidate_records, group, percents[at], tolerance)
+
+  claim if comparison.overall_verdict() == :faster { sorted != :slower }
+  claim if comparison.overall_verdict() == :same { sorted != :slower and sorted != :faster }
+
+  if sorted is not none {
+    reports.a_groups_percentile_is_found_by_sorting(baseline, baseline_records, group, percents[at])
+    reports.a_groups_percentile_is_found_by_sorting(
+      candidate,
+      candidate_records,
+      group,
+      percents[at],
+    )
+    prove comparison.groups.get(group) is some(found)
+      and found.percentiles.get(at) is some(row)
+      and (row.verdict == :unsure or row.verdict == sorted)
+      and (sorted != :slower or row.candidate.high > row.baseline.low)
+  }
+}
