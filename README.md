@@ -195,4 +195,4 @@ Where the proofs stop:
 
 The compiler refuses a grouping function that changes a record, changes a variable outside it or writes a file, and a width that can't work. test/misuse.sh checks that it does.
 
-Only tested: the order of the groups, that a run of unreadable records has its first one's offset, that `max_runs` leaves both of those alone, that its default is 1,000, that a `Decoder`'s time and memory stay linear, and the text of the summary and the errors, including the counts in the summary's last line. So are the order of a pool's and a comparison's groups, their defaults, a pool's cost, and the text of a comparison's table, including its changes and its last line. The limit on runs is proved, but an analysis's memory in bytes is only measured by hand. test/importer.sh adds the package to a fresh program, proves its claims there, and checks that the examples above print what's shown.
+Only tested: the order of the groups, that a run of unreadable records has its first one's offset, that `max_runs` leaves both of those alone, that its default is 1,000, that a `Decoder`'s time and memory stay linear, and the text of the summary and the errors, including the counts in the summary's last line. So are the order of a pool's and a comparison's groups, their defaults, a pool's cost, and the text of a comparison's table, including its changes and its last line. So is that an overall verdict stays faster beside an unsure percentile that can't be slower. The limit on runs is proved, but an analysis's memory in bytes is only measured by hand. test/importer.sh adds the package to a fresh program, proves its claims there, and checks that the examples above print what's shown.

@@ -106,6 +106,25 @@ test "an unsure percentile that can't be slower leaves faster sure too" {
   expect against_baseline(80, write).overall_verdict() == :faster
 }
 
+test "at one precision, a faster percentile gives way only to one that could be slower" {
+  precision: Precision = each(0, 2)
+  tolerance = each(0, 10, 25, 40)
+  for before in 0..24 {
+    for after in 0..24 {
+      comparison = compare(
+        report_of([timed(:read, 1000), timed(:write, u64(before))], precision),
+        report_of([timed(:read, 1), timed(:write, u64(after))], precision),
+        [50],
+        Percent(tolerance),
+      )
+
+      row = comparison.groups[:write].percentiles[0]
+      could_be_slower = Int(row.candidate.high) * 100 > Int(row.baseline.low) * (100 + tolerance)
+      expect (comparison.overall_verdict() == :faster) == not could_be_slower
+    }
+  }
+}
+
 test "an unsure percentile whose buckets overlap is taken to be possibly slower" {
   // The writes are 2000-2007 and 1792-2047, which is at most 2.4% slower. See NOTES.md.
   comparison = against_baseline(50, 2000, precision: 2)
