@@ -150,49 +150,58 @@ In version 1, the records follow back to back. From version 2 on, each has a 2-b
 Proved of records:
 - A record that holds the whole shape decodes to the same values, whatever is appended to it.
 - Each record is decoded from the bytes inside its declared length and no others, and the next one starts right after them, wherever the chunks are cut.
-- A `Decoder` gives each record's byte offset in the trace, and `too_short` has the record's length and the shape's.
+- A `Decoder` gives each record's byte offset in the trace. For one that's too short, it gives the record's length and the length that the shape needs.
 - Each integer type, at each width, gives the number that its bytes hold, with its sign.
 - A header is refused if it's incomplete, doesn't start with `CTRC`, has version 0, or has version 1 and a record size of 0. Any other is accepted.
 
 Proved of histograms:
-- Every latency is inside exactly one bucket, and the buckets' edges follow the rule above.
+- Every latency is inside exactly one bucket, and the buckets' edges follow the rule under **Buckets** above.
 - `buckets()` lists the buckets in use, lowest first. Each counts the latencies between its edges, and the counts add up to the total.
 - A percentile's bucket holds the nearest-rank latency that sorting them all would find.
-- A histogram keeps no more counts than it has latencies.
+- A histogram stores a count only for each bucket that's in use.
 
 Proved of the report from `analyze` or `analyze_chunks`:
 - Each group's histogram holds the latencies that your function gave for that group's records and no others, at the precision that you asked for. Only a group with no records is left out.
 - `record_count` is the number of records in the trace, including one that's cut off. It's also the groups' totals plus the unreadable records.
-- Whatever the limit, each record that isn't in a group is counted in `unreadable_count`, and under its own kind of problem and no other.
+- Whatever `max_runs` is, each record that isn't in a group is counted in `unreadable_count`, and under its own kind of problem and no other.
 - The runs in `unreadable` are exactly the first records that weren't counted in a group, in order, each with its problem. No run is empty, and neighbors with the same problem share one.
-- There are never more than `max_runs` runs. Records are left out only if there are that many, and never from a run that's listed.
+- There are never more than `max_runs` runs. An unreadable record goes unlisted only if the list is full, and a run that's listed is whole.
 - Neither fails unless the header is bad or `next_chunk` fails, and `analyze_chunks` returns no report until `next_chunk` has returned none.
 
 Proved of a pool:
 - It has the lowest of its reports' precisions. Its counts of traces, of records and of each kind of problem are the sums of theirs.
-- Its buckets and counts are those that one trace holding all its records would give at its precision, in whatever steps it was pooled. So its percentiles are those that sorting all the latencies finds.
+- Its buckets and counts are those that one trace holding all its records would give at its precision, in whatever steps it was pooled. So each percentile's bucket holds the latency that sorting them all would find.
 - It lists its reports' runs in order, up to its limit, and changes nothing in one but the number of its trace.
 - It's refused only if there are no reports, or over 2^56 records or traces.
 
 Proved of a comparison:
-- A verdict of slower, faster or same, for a percentile or overall, is the one that sorting the latencies themselves would reach, whether or not the reports are pools.
+- A verdict of slower, faster or same is the one that sorting the latencies themselves would reach, whether or not the reports are pools. That holds for each percentile, and for the overall verdict on the shared groups and the percentiles that you asked for.
 - A percentile's verdict is unsure only if two pairs of latencies from its buckets give different verdicts.
 - It has just the groups that either report has, each with its two counts, and gone or new if one side lacks it. Each of the others has the percentiles that you asked for, in order, with each report's own bucket.
 - It has each side's counts of records and of unreadable ones.
-- The overall verdict is slower just when some percentile is. It's faster only if one is faster, same only if all are the same, and unsure only if one is unsure.
+- The overall verdict is slower just when some percentile's verdict is slower, so a slowdown near the tolerance can be unsure instead. It's faster only if some percentile is faster, same only if all are the same, and unsure only if one is unsure.
 - There's an overall verdict just when the sides share a group and you asked for a percentile.
 - The overall verdict doesn't depend on the order of either report's groups, or of the percentiles.
 
 verdicts.stet, `Report.describes` in report_laws.stet, pool_laws.stet, comparison_laws.stet and overall_laws.stet say exactly what those claims mean.
 
 Where the proofs stop:
-- They're about calls that return. A count that overflows, or a trace of over 2^56 bytes, is caught at run time and panics.
-- Those that involve a shape are for a stand-in shape of which nothing else is known. That each field is given its own bytes, and that a valid record isn't refused, is proved for the two records and the array in proved.stet, and is only tested for other shapes.
-- Those that involve groups are for groups that are Ints, and an analysis's are also for the demo's.
-- Those that involve sorting are for groups of up to 2^48 latencies.
-- They take your functions to give the same answer for the same record, which one that reads the clock doesn't.
-- For `analyze_chunks`, the trace is the chunks that `Source.next` in sources.stet has logged. That it passes on just what `next_chunk` returned, and that `next_chunk` isn't called again after none, is only tested. When it may fail is proved of `analyze_source`, the one call that it makes. Here `stet prove` covers it only with the demo's shape and functions, and `stet prove deps` in an importer covers it with the stand-in.
+- **Damage.** The records are whatever the trace's bytes and lengths say they are. Nothing proves that they're the commands that the simulator wrote, or that your shape matches its layout.
+- **Your shape.** The rules hold for any shape, but don't say how a record is split into fields. That each field gets its own bytes, and that a record is refused as invalid just when it breaks a `where`, is proved for the three shapes in proved.stet. One has the first example's layout. For other shapes, it's only tested.
+- **Your groups.** The rules are proved for groups that are Ints. Those for a report are also proved for the demo's `Kind`.
+- **Your functions** have to give the same answer for the same record, which one that reads the clock doesn't.
+- **Chunks.** That `analyze_chunks` works on just the chunks that `next_chunk` returned, and doesn't call it again after none, is only tested. Its other rules are proved here only for the demo's shape and functions. `stet prove deps` in your own program proves them for any shape.
+- **Size.** The rules are about calls that return. A count that overflows, or a trace of over 2^56 bytes, panics. The rules that mention sorting are for groups of up to 2^48 latencies.
 
-The compiler refuses a grouping function that changes a record, changes a variable outside it or writes a file, and a width that can't work. test/misuse.sh checks that it does.
+The compiler refuses a grouping function that changes a record, changes a variable outside it or writes a file. It also refuses a width that can't work. test/misuse.sh checks both.
 
-Only tested: the order of the groups, that a run of unreadable records has its first one's offset, that `max_runs` leaves both of those alone, that its default is 1,000, that a `Decoder`'s time and memory stay linear, and the text of the summary and the errors, including the counts in the summary's last line. So are the order of a pool's and a comparison's groups, their defaults, a pool's cost, and the text of a comparison's table, including its changes and its last line. So is that an overall verdict stays faster beside an unsure percentile that can't be slower. The limit on runs is proved, but an analysis's memory in bytes is only measured by hand. test/importer.sh adds the package to a fresh program, proves its claims there, and checks that the examples above print what's shown.
+Only tested:
+- All printed text: summaries, errors and a comparison's table. That includes the table's changes, its `overall:` line, and the counts in a summary's last line.
+- The order of the groups in a report, a pool or a comparison.
+- That a run of unreadable records has its first record's offset.
+- That `max_runs` changes neither the order of the groups nor those offsets.
+- The defaults, such as 1,000 runs and a tolerance of 5 percent.
+- That an overall verdict stays faster beside an unsure percentile that can't be slower.
+- That a `Decoder`'s time and memory stay linear, and that a pool's cost doesn't grow with its records. An analysis's memory in bytes is only measured by hand.
+
+test/importer.sh adds the package to a fresh program, proves its claims there, and checks that the examples above print what's shown.
