@@ -7,14 +7,7 @@ package=$PWD
 work=$(mktemp -d)
 trap 'rm -rf "$work"' EXIT
 
-# Prints one of README.md's blocks of code, given its language and its number among those.
-readme_block() {
-  awk -v opening='```'"$1" -v wanted="$2" '
-    $0 == "```" { inside = 0 }
-    inside { print }
-    $0 == opening { inside = ++seen == wanted }
-  ' "$package/README.md"
-}
+. test/readme_block.sh
 
 stet build demo/simulate.stet --dev -o "$work/simulate" > /dev/null
 

@@ -1,0 +1,78 @@
+#!/bin/sh
+# Runs README.md's example of comparing, which users copy as their nightly job, on good and bad runs.
+set -e
+
+package=$PWD
+work=$(mktemp -d)
+trap 'rm -rf "$work"' EXIT
+
+. test/readme_block.sh
+
+stet new "$work/program" tool empty > /dev/null
+cd "$work/program"
+stet add "$package" perf/tracelat
+{ readme_block stet 1 | sed '/^fn main/,$d'; readme_block stet 2; } > src/main.stet
+stet needs src/main.stet --fix
+stet build --dev -o "$work/nightly"
+cd "$work"
+mkdir old new
+
+flush=0 write=1 read=2
+
+header() { printf 'CTRC\2\0\0\0'; }
+
+repeat() { if [ "$1" -gt 0 ]; then printf "$2%.0s" $(seq "$1"); fi; }
+
+# Each of these writes some records, given their count, an opcode and any latency below 2^16.
+timed() {
+  repeat "$1" "\17\0\\$(printf %o "$2")\0\0\0\0\0\0\0\0$(printf '\\%o\\%o' $(($3 % 256)) $(($3 / 256)))\0\0\0\0"
+}
+backward() { repeat "$1" "\17\0\\$(printf %o "$2")\0\0\1\0\0\0\0\0\0\0\0\0\0\0"; }
+
+gone="failed: a group is gone
+"
+unread="failed: too many records couldn't be read
+"
+
+# Runs the job, and checks its overall verdict, its exit code and all of its standard error.
+expect() {
+  status=0
+  ./nightly > printed 2> errors || status=$?
+  if [ "$(tail -n 1 printed)" != "overall: $1" ] || [ $status != "$2" ] \
+      || ! printf %s "$3" | cmp -s - errors; then
+    printf 'expected overall: %s, exit code %s and:\n%s' "$1" "$2" "$3"
+    echo "but got exit code $status and:"
+    cat printed errors
+    exit 1
+  fi
+}
+
+# The reads all become unreadable, or come back under another opcode.
+{ header; timed 1000 $read 100; timed 10 $write 50; } > old/1
+{ header; backward 1000 $read; timed 10 $write 50; } > new/1
+expect same 1 "$gone$unread"
+{ header; timed 1000 9 100; timed 10 $write 50; } > new/1
+expect same 1 "$gone"
+
+# A new group is no reason to fail.
+{ header; timed 1000 $read 100; } > old/1
+{ header; timed 1000 $read 100; timed 10 $write 50; } > new/1
+expect same 0
+
+# One record in 1,000 may be unreadable, but no more, on either side.
+{ header; timed 999 $read 100; backward 1 $read; } > new/1
+expect same 0
+{ header; timed 998 $read 100; backward 2 $read; } > new/1
+expect same 1 "$unread"
+mv old/1 swapped && mv new/1 old/1 && mv swapped new/1
+expect same 1 "$unread"
+
+# Only the slow reads are unreadable.
+{ header; timed 900 $read 100; timed 100 $read 200; } > old/1
+{ header; timed 900 $read 100; backward 100 $read; } > new/1
+expect faster 1 "$unread"
+
+# An unsure verdict is no reason to fail.
+{ header; timed 1 $read 2048; } > old/1
+{ header; timed 1 $read 2159; } > new/1
+expect unsure 0
