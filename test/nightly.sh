@@ -76,3 +76,42 @@ expect faster 1 "$unread"
 { header; timed 1 $read 2048; } > old/1
 { header; timed 1 $read 2159; } > new/1
 expect unsure 0
+
+# Whichever groups each side has, the job passes just when there's one to compare and none is gone.
+# Each side is a set of opcodes as bits, and each opcode has its own trace.
+for before in 0 1 2 3 4 5 6 7; do
+  for after in 0 1 2 3 4 5 6 7; do
+    for opcode in $flush $write $read; do
+      { header; timed $((before >> opcode & 1)) $opcode 100; } > old/$((opcode + 1))
+      { header; timed $((after >> opcode & 1)) $opcode 100; } > new/$((opcode + 1))
+    done
+
+    overall=same code=0 lines=
+    if [ $((before & after)) = 0 ]; then overall=- code=1; fi
+    if [ $((before & ~after)) != 0 ]; then code=1 lines=$gone; fi
+    expect $overall $code "$lines"
+  done
+done
+rm old/* new/*
+
+too_short() { repeat "$1" '\1\0\2'; }
+
+# Each side's unreadable records count against all of its own, whatever their problem or trace.
+for side in old new; do
+  for problem in backward too_short; do
+    for total in 10 999 1000 1999 2000 3001; do
+      for bad in 0 1 2 3 4; do
+        { header; timed 5000 $read 100; } | tee old/1 > new/1
+        header | tee old/2 > new/2
+        { header; timed $((total - bad)) $read 100; $problem $((bad / 2)) $read; } > $side/1
+        { header; $problem $((bad - bad / 2)) $write; } > $side/2
+        if [ $((bad * 1000)) -gt $total ]; then expect same 1 "$unread"; else expect same 0; fi
+      done
+    done
+  done
+done
+
+# If both sides have too many, that's still one reason.
+{ header; timed 1 $read 100; backward 1 $read; } | tee old/1 > new/1
+expect same 1 "$unread"
+rm old/* new/*
