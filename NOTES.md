@@ -1,13 +1,7 @@
 # Notes
 
 ## Open questions
-1. Is `unsure` the right overall verdict when an unsure percentile could change it? The ticket for
-   the overall verdict passes over those, and so asks for `same` or `faster` where sorting the
-   latencies may find `slower`, or for `same` where it may find `faster`. That would break rule 11,
-   so there the overall verdict is `unsure`.
-2. Should README.md's example exit with 1 for an overall `unsure`? It exits with 0, as it did when
-   only a percentile could be unsure, since the ticket names just `slower` and no verdict.
-3. May `Comparison` gain a field for its tolerance? A program whose pattern names all its fields
+1. May `Comparison` gain a field for its tolerance? A program whose pattern names all its fields
    would stop building, so it has none. The cost is that two sides of different precisions can be
    `unsure` overall where `faster` is true: see the last of the other rules.
 

@@ -51,7 +51,7 @@ To try it with no trace of your own, build the demo and its stand-in simulator:
     tmp/demo < tmp/commands.trace
 
 ## Is the new firmware slower?
-Pool each firmware's reports, since joining traces loses records and averaging their percentiles misleads. Then compare the two pools. With the declarations above, this `main` does that for the traces in the folders old and new, and exits with 1 if the overall verdict is slower, or if there's none because nothing was compared. `stet needs src/main.stet --fix` lets it read those folders.
+Pool each firmware's reports, since joining traces loses records and averaging their percentiles misleads. Then compare the two pools. With the declarations above, this `main` does that for the traces in the folders old and new, as a nightly job might. `stet needs src/main.stet --fix` lets it read those folders.
 
 ```stet
 fn pool_folder(folder: Path) -> tracelat.Report<Kind> {
@@ -65,12 +65,23 @@ fn pool_folder(folder: Path) -> tracelat.Report<Kind> {
 fn main() -> u8 {
   comparison = tracelat.compare(pool_folder("old"), pool_folder("new"), percents: [50, 99])
   Console.print(comparison.summary().trim_end())
-  match comparison.overall_verdict() {
-    :slower | none => 1
-    :faster | :same | :unsure => 0
+
+  var failures = List<Str>()
+  if comparison.groups.any((_, group) => group.presence == :gone) {
+    failures.push("a group is gone")
   }
+
+  sides = [comparison.baseline, comparison.candidate]
+  if sides.any(side => side.unreadable_count > side.record_count / 1000) {
+    failures.push("too many records couldn't be read")
+  }
+
+  for failure in failures { io.print_error("failed: {failure}") }
+  if comparison.overall_verdict() is :slower | none or not failures.is_empty() { 1 } else { 0 }
 }
 ```
+It exits with 1 if the overall verdict is slower, or if there's none because nothing was compared. It also does if a group is gone, or if more than 1 in 1,000 of either side's records couldn't be read, and it writes a line to standard error for each of those. **These thresholds are yours to change.**
+
 These commands make traces for it, in which the new firmware's reads take 45 ticks longer.
 
 ```sh
@@ -96,7 +107,11 @@ overall: slower
 
 **A verdict is about these traces, and is no test of statistical significance.** Another run of the same firmware may give another, most of all at a percentile that only a few commands lie beyond.
 
-**The overall verdict leaves out groups that are `gone` or `new`, unreadable records, and the percentiles that you didn't ask for.** Any of those could hide slow commands, so `same` or `faster` doesn't mean that all is well. And `unsure` may be slower, though this example exits with 0 for it.
+**The overall verdict leaves out groups that are `gone` or `new`, unreadable records, and the percentiles that you didn't ask for.** Any of those could hide slow commands, so `same` or `faster` doesn't mean that all is well. The example checks for some of that, but it can still pass:
+- An overall verdict of `unsure`, which may be slower. It doesn't fail for that alone.
+- Slow commands that couldn't be read, if they're no more than 1 in 1,000 records.
+- A new group, however slow, or a group that has lost most of its commands but not all, as when a trace stops early.
+- A damaged trace whose report looks right.
 
 ## What it offers
 | Name | What it does |

@@ -32,15 +32,17 @@ mkdir -p tmp
 cp "$work/simulate" tmp/simulate
 readme_block sh 1 | sh -e
 status=0
-"$work/example" > "$work/printed" || status=$?
+"$work/example" > "$work/printed" 2> "$work/errors" || status=$?
 readme_block text 2 | diff - "$work/printed"
+test ! -s "$work/errors"
 test $status = 1
 
 # It also exits with 1 if the new firmware's traces are just headers, so that nothing is compared.
 for seed in 4 5 6; do head -c 8 old/1.trace > new/$seed.trace; done
 status=0
-"$work/example" > "$work/printed" || status=$?
+"$work/example" > "$work/printed" 2> "$work/errors" || status=$?
 test "$(tail -n 1 "$work/printed")" = "overall: -"
+test "$(cat "$work/errors")" = "failed: a group is gone"
 test $status = 1
 
 # It exits with 0 if they're the old firmware's.
