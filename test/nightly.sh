@@ -8,12 +8,36 @@ trap 'rm -rf "$work"' EXIT
 
 . test/readme_block.sh
 
+stet build demo/simulate.stet --dev -o "$work/simulate"
+
 stet new "$work/program" tool empty > /dev/null
 cd "$work/program"
 stet add "$package" perf/tracelat
 { readme_block stet 1 | sed '/^fn main/,$d'; readme_block stet 2; } > src/main.stet
 stet needs src/main.stet --fix
 stet build --dev -o "$work/nightly"
+
+cat > src/main.stet <<'END'
+// Copies a version 1 trace, and multiplies each read latency of 20,000 or more by 100.
+import io
+
+fn main() {
+  trace = io.read_stdin()
+  var out = copy trace[..8]
+  for record in trace[8..].chunks(15) {
+    submit = record[3..9].load_le64_padded()
+    complete = record[9..].load_le64_padded()
+    is_stall = record[0] == 2 and complete >= submit + 20_000
+    later = if is_stall { submit + (complete - submit) * 100 } else { complete }
+    out.extend(record[..9])
+    out.extend(later.le_bytes()[..6])
+  }
+
+  io.write_stdout(out)
+}
+END
+stet build --dev -o "$work/lengthen_stalls"
+
 cd "$work"
 mkdir old new
 
@@ -32,6 +56,8 @@ backward() { repeat "$1" "\17\0\\$(printf %o "$2")\0\0\1\0\0\0\0\0\0\0\0\0\0\0";
 gone="failed: a group is gone
 "
 unread="failed: too many records couldn't be read
+"
+doubled="failed: p99.9 has more than doubled
 "
 
 # Runs the job, and checks its overall verdict, its exit code and all of its standard error.
@@ -114,4 +140,22 @@ done
 # If both sides have too many, that's still one reason.
 { header; timed 1 $read 100; backward 1 $read; } | tee old/1 > new/1
 expect same 1 "$unread"
+rm old/* new/*
+
+# A stall in 5 of 1,000 reads may double, but no more.
+{ header; timed 1000 $read 100; } > old/1
+{ header; timed 995 $read 100; timed 5 $read 200; } > new/1
+expect same 0
+{ header; timed 995 $read 100; timed 5 $read 201; } > new/1
+expect same 1 "$doubled"
+
+# The simulator's stalls become 100 times longer.
+for seed in 1 2 3; do
+  ./simulate --seed $seed --format 1 | tee old/$seed | ./lengthen_stalls > new/$seed
+done
+expect same 1 "$doubled"
+
+# The same firmware passes with other seeds, though its p99.9 is noisy.
+for seed in 1 2 3; do ./simulate --seed $((seed + 3)) > new/$seed; done
+expect same 0
 rm old/* new/*
