@@ -159,3 +159,38 @@ expect same 1 "$doubled"
 for seed in 1 2 3; do ./simulate --seed $((seed + 3)) > new/$seed; done
 expect same 0
 rm old/* new/*
+
+# Whichever group stalls, the job fails just when over 1 in 1,000 of its commands take more than
+# twice as long. It never fails because the baseline did.
+for opcode in $flush $write $read; do
+  for total in 500 1000 2000; do
+    for stalls in 0 1 2 3; do
+      for latency in 106 200 201 60000; do
+        { header; for each in $flush $write $read; do timed $total $each 100; done; } > old/1
+        { header; for each in $flush $write $read; do
+          timed $((total - stalls * (each == opcode))) $each 100
+        done; } > new/1
+        { header; timed $stalls $opcode $latency; } > new/2
+        if [ $((stalls * 1000)) -gt $total ] && [ $latency -gt 200 ]; then
+          expect same 1 "$doubled"
+        else
+          expect same 0
+        fi
+
+        mv old swapped && mv new old && mv swapped new
+        expect same 0
+        rm old/* new/*
+      done
+    done
+  done
+done
+
+# A p99.9 that's unsure at that tolerance is no reason to fail.
+{ header; timed 1000 $read 1000; } > old/1
+{ header; timed 995 $read 1000; timed 5 $read 2001; } > new/1
+expect same 0
+
+# Every reason that holds gets its line, in order, even beside a verdict of slower.
+{ header; timed 1000 $read 100; timed 10 $write 50; } > old/1
+{ header; timed 1000 $read 201; backward 10 $write; } > new/1
+expect slower 1 "$gone$unread$doubled"
