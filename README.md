@@ -63,7 +63,9 @@ fn pool_folder(folder: Path) -> tracelat.Report<Kind> {
 }
 
 fn main() -> u8 {
-  comparison = tracelat.compare(pool_folder("old"), pool_folder("new"), percents: [50, 99])
+  baseline = pool_folder("old")
+  candidate = pool_folder("new")
+  comparison = tracelat.compare(baseline, candidate, percents: [50, 99])
   Console.print(comparison.summary().trim_end())
 
   var failures = List<Str>()
@@ -76,11 +78,15 @@ fn main() -> u8 {
     failures.push("too many records couldn't be read")
   }
 
+  // p99.9 varies too much from run to run for the table's tolerance of 5 percent.
+  stalls = tracelat.compare(baseline, candidate, percents: [99.9], tolerance: 100)
+  if stalls.overall_verdict() == :slower { failures.push("p99.9 has more than doubled") }
+
   for failure in failures { io.print_error("failed: {failure}") }
   if comparison.overall_verdict() is :slower | none or not failures.is_empty() { 1 } else { 0 }
 }
 ```
-It exits with 1 if the overall verdict is slower, or if there's none because nothing was compared. It also does if a group is gone, or if more than 1 in 1,000 of either side's records couldn't be read, and it writes a line to standard error for each of those. **These thresholds are yours to change.**
+It exits with 1 if the overall verdict is slower, or if there's none because nothing was compared. It also does if a group is gone, if more than 1 in 1,000 of either side's records couldn't be read, or if any group's p99.9 has more than doubled, and it writes a line to standard error for each of those. **These thresholds are yours to change.**
 
 These commands make traces for it, in which the new firmware's reads take 45 ticks longer.
 
@@ -109,6 +115,8 @@ overall: slower
 
 **The overall verdict leaves out groups that are `gone` or `new`, unreadable records, and the percentiles that you didn't ask for.** Any of those could hide slow commands, so `same` or `faster` doesn't mean that all is well. The example checks for some of that, but it can still pass:
 - An overall verdict of `unsure`, which may be slower. It doesn't fail for that alone.
+- Stalls of any length, if they're in no more than 1 in 1,000 of a group's commands.
+- A p99.9 that has up to doubled, or a little more if its buckets leave that unsure, and a slowdown that shows only at other percentiles, such as p90.
 - Slow commands that couldn't be read, if they're no more than 1 in 1,000 records.
 - A new group, however slow, or a group that has lost most of its commands but not all, as when a trace stops early.
 - A damaged trace whose report looks right.
