@@ -205,3 +205,19 @@ test "groups can be of any type of key, such as text" {
   expect comparison.groups.keys() == ["1 bits", "2 bits"]
   expect comparison.groups["2 bits"].percentiles[0].verdict == :slower
 }
+
+test "percentiles keep their order and their repeats, in a summary and in a comparison" {
+  report = reads([10, 20, 30, 40])
+  percents: List<Percent> = [100, 0, 50, 50, 75, 25.000001]
+  expect report.summary(percents) == """
+    group  count  p100  p0  p50  p50  p75  p25.000001
+    read       4    40  10   20   20   30          20
+    0 of 4 records couldn't be read
+
+    """
+
+  rows = compare(report, report, percents).groups[:read].percentiles
+  expect rows.map(row => row.percent) == percents
+  expect rows.map(row => row.baseline.low) == [40, 10, 20, 20, 30, 20]
+  expect rows.all(row => row.candidate == row.baseline and row.verdict == :same)
+}

@@ -1,0 +1,66 @@
+// Summarizes and compares reports that have many buckets, at many percentiles.
+import random
+import tracelat { Percent, Report }
+
+// From 16 µs to 67 ms, in nanosecond ticks.
+fn random_latencies(count: Int, seed: u64) -> List<u64> {
+  var rng = random.new(seed)
+  List.filled_by(count, _ => {
+    base = 1 << rng.between(14, 25)
+    u64(base + rng.below(base))
+  })
+}
+
+fn report_of(latencies: [u64]) -> Report<Int> {
+  var trace = concat(["CTRC", [1, 0, 8, 0]])
+  for latency in latencies { trace.put_le64(latency) }
+  tracelat.analyze(trace, (_: u64) => 0, n => n, precision: 16)
+}
+
+// Evenly spaced percents up to 100: rising, falling and shuffled.
+fn orders_of(count: Int) -> List<List<Percent>> {
+  rising = List.filled_by(count, at => Percent.units((at + 1) * 100_000_000 / count))
+  var shuffled = copy rising, rng = random.new(3)
+  rng.shuffle(edit shuffled)
+  [rising, rising.reversed(), shuffled]
+}
+
+fn holds_percentile(bucket: tracelat.Bucket, sorted: [u64], percent: Percent) -> Bool {
+  bucket.low <= sorted[(sorted.size * percent.units).ceil_div(100_000_000) - 1] <= bucket.high
+}
+
+// Two traces of 5 million commands, at every tenth of a percent.
+fn check_a_plot() {
+  before = random_latencies(5_000_000, seed: 1).sorted()
+  after = random_latencies(5_000_000, seed: 2).sorted()
+  baseline = report_of(random_latencies(5_000_000, seed: 1))
+  candidate = report_of(random_latencies(5_000_000, seed: 2))
+  for percents in orders_of(1000) {
+    start = Clock.monotonic()
+    rows = tracelat.compare(baseline, candidate, percents).groups[0].percentiles
+    summary = baseline.summary(percents)
+    time = Clock.monotonic() - start
+    if time >= 10s { panic("1,000 percentiles took {time}") }
+
+    if rows.map(row => row.percent) != percents { panic("the rows are out of order") }
+    cells = summary.lines()[1].words().list()[2..]
+    for at, row in rows {
+      if not holds_percentile(row.baseline, before, row.percent)
+          or not holds_percentile(row.candidate, after, row.percent)
+          or cells[at] != edges_of(row.baseline) {
+        panic("p{row.percent} is wrong")
+      }
+
+      // Asking for all 1,000 by themselves would take minutes.
+      if at % 250 == 0 and baseline.groups[0].percentile(row.percent) != row.baseline {
+        panic("p{row.percent} is different by itself")
+      }
+    }
+  }
+}
+
+fn edges_of(bucket: tracelat.Bucket) -> Text {
+  if bucket.low == bucket.high { "{bucket.low}" } else { "{bucket.low}-{bucket.high}" }
+}
+
+fn main() { check_a_plot() }
