@@ -63,4 +63,38 @@ fn edges_of(bucket: tracelat.Bucket) -> Text {
   if bucket.low == bucket.high { "{bucket.low}" } else { "{bucket.low}-{bucket.high}" }
 }
 
-fn main() { check_a_plot() }
+type Job = summarize | compare
+
+fn time_of(job: Job, report: Report<Int>, percents: [Percent]) -> Duration {
+  start = Clock.monotonic()
+  text = match job {
+    :summarize => report.summary(percents)
+    :compare => tracelat.compare(report, report, percents).summary()
+  }
+
+  if not text.contains("p100") { panic("a percentile is missing") }
+  Clock.monotonic() - start
+}
+
+// Many buckets and many percentiles together cost about what they cost apart. The margin is for a
+// busy machine, and is far less than even one cheap pass over the buckets for each percentile.
+fn check_that_costs_add() {
+  large = report_of(random_latencies(2_000_000, seed: 1))
+  tiny = report_of([1])
+  for job in Job.all {
+    for_buckets = time_of(job, large, [100])
+    for count in [10, 100, 1000, 100_000] {
+      for percents in orders_of(count) + [List.filled(count, Percent(100))] {
+        apart = for_buckets + time_of(job, tiny, percents)
+        if time_of(job, large, percents) > apart * 10 + 1s {
+          panic("the time grows with the buckets times the percentiles")
+        }
+      }
+    }
+  }
+}
+
+fn main() {
+  check_that_costs_add()
+  check_a_plot()
+}
