@@ -23,6 +23,8 @@
     themselves.
 12. One slower percentile always makes the overall verdict slower.
 13. The overall verdict doesn't depend on the order of the groups or of the percentiles.
+14. The time for a summary or a comparison grows with its buckets plus its percentiles, not with
+    their product.
 
 ## Other rules
 - The decoder never guesses at damage, since any bytes may be a real record, and the format gets no

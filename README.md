@@ -133,7 +133,7 @@ overall: slower
 | `Comparison` | Has a `GroupComparison` for each of its `groups`, the `record_count` and `unreadable_count` of its `baseline` and its `candidate`, and `summary()` |
 | `Comparison.overall_verdict()` | Returns one `Verdict` for all the percentiles of all the groups, or none if no percentile was compared |
 | `GroupComparison` | Has a `baseline_count`, a `candidate_count`, a `presence` (`:both`, `:gone` or `:new`) and `percentiles`. Each of those has its `percent`, the `baseline` and `candidate` buckets, and a `verdict` |
-| `Histogram` | Has `total`, `buckets()` and `percentile(percent)`. A `Bucket` has a `count`, and includes both its `low` and `high` edges |
+| `Histogram` | Has `total`, `buckets()`, `percentile(percent)` and `percentiles(percents)`. A `Bucket` has a `count`, and includes both its `low` and `high` edges |
 | `Decoder<Command>()` | Gives the records themselves. `push` each chunk and then call `end()`. After each of those, call `next()` until it returns none |
 
 **Shapes.** A field can be a `u8`, `u16`, `u32`, `u64`, `i8`, `i16`, `i32` or `Int`, an array such as `[u8; 3]` for bytes that you don't use, or another shape. An integer's width can be from 1 byte up to its type's, and any other width stops the build. A record that breaks a `where` on the shape or on a field is reported as unreadable.
@@ -141,6 +141,8 @@ overall: slower
 Leave no field out before the last one that you declare, or those after it get the wrong bytes. `skip` in the shape's line doesn't pass over bytes: it's for a field that the trace doesn't have. A `Size`, like any type that's declared on `Int`, is read as signed, so use a `u64` for an unsigned field.
 
 **Buckets.** With a precision of p, each latency below 2^(p + 1) has its own bucket, and each doubling after that has 2^p. It can be from 0 to 16, and the default of 7 keeps a bucket's width under 1% of its latencies. A percentile is the bucket of the nearest-rank latency, with no interpolation.
+
+**Many percentiles.** Each call of `percentile` sorts the histogram's buckets, which can take a tenth of a second at precision 16. So for more than a few, as for a plot, call `percentiles(percents)`. It sorts them once, and returns a bucket for each percent in the order given, or none if the histogram is empty. A summary and a comparison do that for you.
 
 **Unreadable records.** Those in a row that have the same problem make one run. A report lists the first `max_runs` runs, each of them whole, and only counts the rest. The limit is 1,000 unless you give another, from 0 up, and it changes nothing else in the report. To ignore some commands, give them a group of their own. If `latency_of` returns none for them, they use up the list.
 
@@ -181,6 +183,7 @@ Proved of histograms:
 - Every latency is inside exactly one bucket, and the buckets' edges follow the rule under **Buckets** above.
 - `buckets()` lists the buckets in use, lowest first. Each counts the latencies between its edges, and the counts add up to the total.
 - A percentile's bucket holds the nearest-rank latency that sorting them all would find.
+- `percentiles` gives the bucket that `percentile` does for each percent, in the order given.
 - A histogram stores a count only for each bucket that's in use.
 
 Proved of the report from `analyze` or `analyze_chunks`:
@@ -225,6 +228,7 @@ Only tested:
 - That `max_runs` changes neither the order of the groups nor those offsets.
 - The defaults, such as 1,000 runs and a tolerance of 5 percent.
 - That an overall verdict stays faster beside an unsure percentile that can't be slower.
+- That the time for a summary or a comparison grows with its buckets plus its percentiles, and not with their product.
 - That a `Decoder`'s time and memory stay linear, and that a pool's cost doesn't grow with its records. An analysis's memory in bytes is only measured by hand.
 
 test/importer.sh adds the package to a fresh program, proves its claims there, and checks that the examples above print what's shown.

@@ -81,7 +81,7 @@ fn compare_group<G: Key + Owned + Copy>(
     presence: :both,
     baseline_count: before.total,
     candidate_count: after.total,
-    percentiles: percents.map(percent => compare_percentile(before, after, percent, tolerance)),
+    percentiles: compare_percentiles(before, after, percents, tolerance),
   }
 }
 
@@ -89,16 +89,20 @@ fn unmatched(presence: Presence, baseline_count: Size, candidate_count: Size) ->
   GroupComparison { presence, baseline_count, candidate_count, percentiles: [] }
 }
 
-fn compare_percentile(
+fn compare_percentiles(
   before: Histogram,
   after: Histogram,
-  percent: Percent,
+  percents: [Percent],
   tolerance: Percent,
-) -> PercentileComparison {
-  baseline = before.percentile(percent) else panic("a group is never empty")
-  candidate = after.percentile(percent) else panic("a group is never empty")
-  verdict = judge_buckets(baseline, candidate, tolerance)
-  PercentileComparison { percent, baseline, candidate, verdict }
+) -> List<PercentileComparison> {
+  baselines = before.percentiles(percents) else panic("a group is never empty")
+  candidates = after.percentiles(percents) else panic("a group is never empty")
+  List.filled_by(percents.size, at => PercentileComparison {
+    percent: percents[at],
+    baseline: baselines[at],
+    candidate: candidates[at],
+    verdict: judge_buckets(baselines[at], candidates[at], tolerance),
+  })
 }
 
 fn record_counts<G: Key + Owned + Copy>(report: Report<G>) -> RecordCounts {

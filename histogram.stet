@@ -131,7 +131,7 @@ pub fn Histogram.percentile(self, percent: Percent) -> Bucket? {
     }
   }
 
-  rank = max(@total.mul_div(percent.units, units_in_whole, :ceiling) else never, 1)
+  rank = @rank_of(percent)
   used = @buckets()
   var seen = 0
   for at, bucket in used {
@@ -142,6 +142,66 @@ pub fn Histogram.percentile(self, percent: Percent) -> Bucket? {
   }
 
   none
+}
+
+// Returns the bucket of each percentile, in the order given, or none if the histogram is empty.
+// This sorts the buckets once, where each call of `percentile` sorts them again.
+pub fn Histogram.percentiles(self, percents: [Percent]) -> List<Bucket>? {
+  claim (result is none) == (@total == 0)
+  claim if result is some(found) {
+    found.size == percents.size
+      and every at, bucket in found { @percentile(percents[at]) == bucket }
+  }
+
+  if @total == 0 { return none }
+  if percents.is_empty() { return List<Bucket>() }
+  used = @buckets()
+  running = running_counts(used)
+  percents.map(percent => @search(used, running, percent))
+}
+
+// Finds a percentile by halving, given the histogram's buckets and their running counts.
+fn Histogram.search(self, used: [Bucket], running: [Size], percent: Percent) -> Bucket {
+  proved require @total > 0 and used == @buckets() and are_running_counts(running, used)
+
+  claim @percentile(percent) == result
+
+  rank = @rank_of(percent)
+  at = running.partition_point(count => count < rank)
+  proof {
+    prove used.size > 0 and running[used.size - 1] == @total
+    prove at < used.size
+    prove used[..at].sum(bucket => bucket.count)
+      < rank
+      <= used[..at + 1].sum(bucket => bucket.count)
+    prove is_percentile(used, at, percent)
+    only_one_percentile(used, at, percent)
+  }
+
+  used[at]
+}
+
+// Returns the position of a percentile's latency among them all in order, counting from 1.
+fn Histogram.rank_of(self, percent: Percent) -> Int {
+  max(@total.mul_div(percent.units, units_in_whole, :ceiling) else never, 1)
+}
+
+// Returns how many latencies are in each bucket and those before it.
+fn running_counts(used: [Bucket]) -> List<Size> {
+  proved require used.sum(bucket => bucket.count) <= Size.largest()
+
+  claim are_running_counts(result, used)
+
+  var running = List<Size>(), seen: Size = 0
+  for at, bucket in used {
+    invariant seen == used[..at].sum(earlier => earlier.count)
+    invariant are_running_counts(running, used[..at])
+
+    seen += bucket.count
+    running.push(seen)
+  }
+
+  running
 }
 
 fn Histogram.bucket_at(self, index: Size) -> Bucket {
@@ -193,6 +253,11 @@ spec fn Histogram.has_bucket(self, bucket: Bucket) -> Bool {
   index = index_of(bucket.low, @precision)
   Bounds { low: bucket.low, high: bucket.high } == bounds_of(index, @precision)
     and bucket.count == @count_at(index)
+}
+
+spec fn are_running_counts(running: [Size], used: [Bucket]) -> Bool {
+  running.size == used.size
+    and every at, count in running { count == used[..at + 1].sum(bucket => bucket.count) }
 }
 
 // The bucket at this position is the first to bring the running count up to the percent.

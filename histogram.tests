@@ -15,6 +15,7 @@ test "latencies are counted in buckets with exact edges" {
 
 test "an empty histogram has no buckets and no percentiles" {
   expect Histogram().buckets() == [] and Histogram().percentile(50) is none
+  expect Histogram().percentiles([50]) is none and Histogram().percentiles([]) is none
 }
 
 test "a percentile's rank is exact" {
@@ -59,6 +60,17 @@ test "a percentile's bucket holds what sorting finds" (
   }
 
   expect found is none
+}
+
+test "percentiles that are asked for together are those that each gives by itself" (
+  first: u64,
+  rest: [u64],
+  precision: Precision,
+  percents: [Percent],
+) {
+  histogram = histogram_of([first] + rest, precision)
+  expect histogram.percentiles(percents)
+    == percents.filter_map(percent => histogram.percentile(percent))
 }
 
 test "one slow command doesn't take a count for every bucket below it" {

@@ -46,6 +46,16 @@ pub proof fn percentile_is_found_by_sorting(
   }
 }
 
+// Running counts never fall, so only one bucket is the first to reach a percent.
+proof fn only_one_percentile(used: [Bucket], at: Int, percent: Percent) {
+  require 0 <= at < used.size and is_percentile(used, at, percent)
+  require every bucket in used { bucket.count > 0 }
+
+  claim every other in 0..used.size {
+    if is_percentile(used, other, percent) { other == at }
+  }
+}
+
 spec fn is_ascending(latencies: [u64]) -> Bool {
   every i in 0..latencies.size {
     every j in i..latencies.size { latencies[i] <= latencies[j] }

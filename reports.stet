@@ -188,10 +188,8 @@ pub fn Report.summary<G: Key + Owned + Copy + Shown>(
   var rows = [heading].list()
   for group, latencies in @groups {
     var row: List<Text> = ["{group}", "{latencies.total}"]
-    for percent in percents {
-      row.push(edges_text(latencies.percentile(percent) else panic("a group is never empty")))
-    }
-
+    found = latencies.percentiles(percents) else panic("a group is never empty")
+    for bucket in found { row.push(edges_text(bucket)) }
     rows.push(row)
   }
 
