@@ -125,11 +125,27 @@ test "at one precision, a faster percentile gives way only to one that could be 
   }
 }
 
-test "an unsure percentile whose buckets overlap is taken to be possibly slower" {
-  // The writes are 2000-2007 and 1792-2047, which is at most 2.4% slower. See NOTES.md.
-  comparison = against_baseline(50, 2000, precision: 2)
-  expect comparison.groups[:read].percentiles[0].verdict == :faster
-  expect comparison.overall_verdict() == :unsure
+test "an unsure percentile whose buckets overlap within the tolerance leaves faster sure" {
+  // The reads are 1000-1003 and 896-1023, which is at most 2.3% slower.
+  baseline = report_of([timed(:read, 1000), timed(:write, 50)], precision: 7)
+  candidate = report_of([timed(:read, 1000), timed(:write, 40)], precision: 2)
+  tolerance: Percent = each(5, 2.3, 2.299999)
+  comparison = compare(baseline, candidate, [50], tolerance)
+  expect comparison.groups[:read].percentiles[0].verdict == :unsure
+  expect comparison.overall_verdict() == if tolerance < 2.3 { :unsure } else { :faster }
+
+  // The writes are 2000-2007 and 1792-2047, which is at most 2.4% slower.
+  expect against_baseline(50, 2000, precision: 2).overall_verdict() == :faster
+}
+
+test "overlapping buckets are still unsure if none is faster, or if they could be slower" {
+  coarse_read = report_of([timed(:read, 1000)], precision: 2)
+  expect compare(one_read(1000), coarse_read, [50]).overall_verdict() == :unsure
+
+  // The reads are 896-1023 and 1000-1003, which is up to 12% slower.
+  baseline = report_of([timed(:read, 1000), timed(:write, 50)], precision: 2)
+  candidate = report_of([timed(:read, 1000), timed(:write, 40)], precision: 7)
+  expect compare(baseline, candidate, [50]).overall_verdict() == :unsure
 }
 
 // These are close together, so that each verdict is common.
