@@ -106,14 +106,14 @@ test "an unsure percentile that can't be slower leaves faster sure too" {
   expect against_baseline(80, write).overall_verdict() == :faster
 }
 
-test "at one precision, a faster percentile gives way only to one that could be slower" {
-  precision: Precision = each(0, 2)
+test "at any two precisions, a faster percentile gives way only to one that could be slower" {
+  precisions: (Precision, Precision) = (each(0, 2, 7), each(0, 2, 7))
   tolerance = each(0, 10, 25, 40)
   for before in 0..24 {
     for after in 0..24 {
       comparison = compare(
-        report_of([timed(:read, 1000), timed(:write, u64(before))], precision),
-        report_of([timed(:read, 1), timed(:write, u64(after))], precision),
+        report_of([timed(:read, 1000), timed(:write, u64(before))], precisions.0),
+        report_of([timed(:read, 1), timed(:write, u64(after))], precisions.1),
         [50],
         Percent(tolerance),
       )

@@ -21,6 +21,38 @@ pub proof fn overall_follows_the_percentiles<G: Key + Owned + Copy>(comparison: 
   claim if overall == :unsure { comparison.has_verdict(:unsure) }
 }
 
+// It's unsure just when latencies from the compared buckets could give two overall verdicts,
+// whatever the two precisions. Any other latencies give one that's between these two.
+pub proof fn overall_is_unsure_only_if_latencies_disagree<G: Key + Owned + Copy>(
+  comparison: Comparison<G>,
+  baseline: Report<G>,
+  candidate: Report<G>,
+  percents: [Percent],
+  tolerance: Percent,
+) {
+  spec at_best =
+    comparison.overall_given(row => exact_verdict(row.baseline.high, row.candidate.low, tolerance))
+  spec at_worst =
+    comparison.overall_given(row => exact_verdict(row.baseline.low, row.candidate.high, tolerance))
+
+  require comparison.compares(baseline, candidate, percents, tolerance)
+
+  claim (comparison.overall_verdict() == :unsure) == (at_best != at_worst)
+}
+
+// The overall verdict if each percentile's latencies were known exactly, and gave this verdict.
+spec fn Comparison.overall_given(self, verdict_of: fn(PercentileComparison) -> Verdict) -> Verdict {
+  if @has_row(row => verdict_of(row) == :slower) { return :slower }
+  if @has_row(row => verdict_of(row) == :faster) { return :faster }
+  :same
+}
+
+spec fn Comparison.has_row(self, is_wanted: fn(PercentileComparison) -> Bool) -> Bool {
+  any _, found in @groups {
+    any row in found.percentiles { is_wanted(row) }
+  }
+}
+
 // A comparison of nothing never passes for same, and any other has an overall verdict.
 pub proof fn overall_needs_a_shared_group<G: Key + Owned + Copy>(
   comparison: Comparison<G>,
