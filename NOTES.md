@@ -1,10 +1,5 @@
 # Notes
 
-## Open questions
-1. May `Comparison` gain a field for its tolerance? A program whose pattern names all its fields
-   would stop building, so it has none. The cost is that two sides of different precisions can be
-   `unsure` overall where `faster` is true: see the last of the other rules.
-
 ## Rules that must always hold
 1. The fields that I declared decode to the same values, whether or not a newer writer appended more.
 2. Decoding never reads past a record's declared length.
@@ -25,6 +20,8 @@
 13. The overall verdict doesn't depend on the order of the groups or of the percentiles.
 14. The time for a summary or a comparison grows with its buckets plus its percentiles, not with
     their product.
+15. Whatever the two precisions, the overall verdict is unsure only if latencies from the compared
+    buckets could give two different overall verdicts.
 
 ## Other rules
 - The decoder never guesses at damage, since any bytes may be a real record, and the format gets no
@@ -52,6 +49,5 @@
   has only the counts.
 - A comparison's change is given once only if its least and greatest are equal after rounding, and
   one that rounds up to zero is `+0.0%`.
-- An unsure percentile is taken to be possibly slower if its candidate's bucket has a latency above
-  one in its baseline's. If both sides have one precision, that's just when it could be slower. If
-  they don't, it includes overlapping buckets whose greatest change is within the tolerance.
+- Two comparisons are equal if their counts, buckets and verdicts are, including the overall one,
+  whatever their tolerances were.

@@ -154,7 +154,7 @@ A summary shows the first 20 of the listed runs, unless it's given a `max_runs` 
 
 Groups come in the baseline's order, and then the candidate's other groups in its order. One that only the baseline has is `:gone`, one that only the candidate has is `:new`, and those have no percentiles. The table's change is the least and the greatest that the buckets allow, rounded outward to one decimal, or `-` if the baseline's latency is 0.
 
-**The overall verdict** is `:slower` if any percentile of any group is slower, however many are faster. Otherwise it's `:faster` if any is faster, and otherwise `:same`. But it's `:unsure` if an unsure percentile could change that: one that may be slower, or any at all if none is faster. Where the sides' precisions differ, one whose two buckets overlap can count as possibly slower, even if its greatest change is within the tolerance. There's no overall verdict if the sides share no group, or you asked for no percentiles. A summary's last line gives it, as in `overall: slower`, or is `overall: -`.
+**The overall verdict** is `:slower` if any percentile of any group is slower, however many are faster. Otherwise it's `:faster` if any is faster, and otherwise `:same`. But it's `:unsure` if an unsure percentile could change that: one that may be slower, or any at all if none is faster. There's no overall verdict if the sides share no group, or you asked for no percentiles. A summary's last line gives it, as in `overall: slower`, or is `overall: -`.
 
 **Memory.** A report grows with its groups, the buckets that they use, and the runs that it lists, which take 56 bytes each.
 
@@ -205,7 +205,8 @@ Proved of a comparison:
 - A percentile's verdict is unsure only if two pairs of latencies from its buckets give different verdicts.
 - It has just the groups that either report has, each with its two counts, and gone or new if one side lacks it. Each of the others has the percentiles that you asked for, in order, with each report's own bucket.
 - It has each side's counts of records and of unreadable ones.
-- The overall verdict is slower just when some percentile's verdict is slower, so a slowdown near the tolerance can be unsure instead. It's faster only if some percentile is faster, same only if all are the same, and unsure only if one is unsure.
+- The overall verdict is slower just when some percentile's verdict is slower, so a slowdown near the tolerance can be unsure instead. It's faster only if some percentile is faster, and same only if all are the same.
+- Whatever the two precisions, the overall verdict is unsure just when latencies from the compared buckets could give two different overall verdicts.
 - There's an overall verdict just when the sides share a group and you asked for a percentile.
 - The overall verdict doesn't depend on the order of either report's groups, or of the percentiles.
 
@@ -227,7 +228,6 @@ Only tested:
 - That a run of unreadable records has its first record's offset.
 - That `max_runs` changes neither the order of the groups nor those offsets.
 - The defaults, such as 1,000 runs and a tolerance of 5 percent.
-- That an overall verdict stays faster beside an unsure percentile that can't be slower.
 - That the time for a summary or a comparison grows with its buckets plus its percentiles, and not with their product.
 - That a `Decoder`'s time and memory stay linear, and that a pool's cost doesn't grow with its records. An analysis's memory in bytes is only measured by hand.
 

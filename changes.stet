@@ -30,6 +30,19 @@ pub fn judge_buckets(baseline: Bucket, candidate: Bucket, tolerance: Percent) ->
   if at_best == at_worst { at_best } else { :unsure }
 }
 
+// Returns whether some pair of latencies from the two buckets is slower.
+pub fn could_be_slower(baseline: Bucket, candidate: Bucket, tolerance: Percent) -> Bool {
+  claim every before: u64 {
+    every after: u64 {
+      if baseline.low <= before <= baseline.high and candidate.low <= after <= candidate.high {
+        result or exact_verdict(before, after, tolerance) != :slower
+      }
+    }
+  }
+
+  judge(baseline.low, candidate.high, tolerance) == :slower
+}
+
 fn judge(baseline: u64, candidate: u64, tolerance: Percent) -> Verdict {
   claim result == exact_verdict(baseline, candidate, tolerance)
 

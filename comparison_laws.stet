@@ -2,7 +2,8 @@
 
 part of comparisons
 
-// It has each group that either report has and no other, and both reports' counts of records.
+// It has each group that either report has and no other, both reports' counts of records, and
+// the overall verdict on those groups.
 internal spec fn Comparison.compares(
   self,
   baseline: Report<G>,
@@ -20,6 +21,7 @@ internal spec fn Comparison.compares(
     and @baseline.unreadable_count == baseline.unreadable_count
     and @candidate.record_count == candidate.record_count
     and @candidate.unreadable_count == candidate.unreadable_count
+    and @overall == judge_groups(@groups, tolerance)
 }
 
 spec fn is_right_for_group<G: Key + Owned + Copy>(

@@ -3,18 +3,20 @@
 part comparison_laws, overall_laws
 
 import unicode
-import ./changes { Verdict, change_text, exact_verdict, judge_buckets }
+import ./changes { Verdict, change_text, could_be_slower, exact_verdict, judge_buckets }
 import ./histogram { Bucket, Histogram, Percent }
 import ./reports { Report, edges_text, percentile_name }
 import ./verdicts { latencies_in }
 
 pub const default_tolerance: Percent = 5
 
+// It doesn't hold its tolerance, so that comparisons which reach the same verdicts are equal.
 pub type Comparison<G: Key + Owned + Copy> {
   // In the baseline's order, and then the candidate's other groups in its order.
   pub readonly groups: Map<G, GroupComparison>,
   pub readonly baseline: RecordCounts,
   pub readonly candidate: RecordCounts,
+  overall: Verdict?,
 }
 
 Comparison is Equal
@@ -61,7 +63,13 @@ pub fn compare_reports<G: Key + Owned + Copy>(
     }
   }
 
-  Comparison { groups, baseline: record_counts(baseline), candidate: record_counts(candidate) }
+  overall = judge_groups(groups, tolerance)
+  Comparison {
+    groups,
+    baseline: record_counts(baseline),
+    candidate: record_counts(candidate),
+    overall,
+  }
 }
 
 fn compare_group<G: Key + Owned + Copy>(
@@ -111,22 +119,28 @@ fn record_counts<G: Key + Owned + Copy>(report: Report<G>) -> RecordCounts {
 
 // Returns slower if any percentile of any group is, or else faster if any is, or else same. It's
 // unsure if an unsure percentile could change that, and none if no percentile was compared.
-pub fn Comparison.overall_verdict(self) -> Verdict? {
-  if not @has_percentile(_ => true) { return none }
-  if @has_percentile(row => row.verdict == :slower) { return :slower }
-  if @has_percentile(may_be_slower) { return :unsure }
-  if @has_percentile(row => row.verdict == :faster) { return :faster }
-  if @has_percentile(row => row.verdict == :unsure) { return :unsure }
+pub fn Comparison.overall_verdict(self) -> Verdict? { @overall }
+
+fn judge_groups<G: Key + Owned + Copy>(
+  groups: Map<G, GroupComparison>,
+  tolerance: Percent,
+) -> Verdict? {
+  if not has_percentile(groups, _ => true) { return none }
+  if has_percentile(groups, row => row.verdict == :slower) { return :slower }
+  if has_percentile(groups, row => could_be_slower(row.baseline, row.candidate, tolerance)) {
+    return :unsure
+  }
+
+  if has_percentile(groups, row => row.verdict == :faster) { return :faster }
+  if has_percentile(groups, row => row.verdict == :unsure) { return :unsure }
   :same
 }
 
-fn Comparison.has_percentile(self, is_wanted: fn(PercentileComparison) -> Bool) -> Bool {
-  @groups.any((_, group) => group.percentiles.any(is_wanted))
-}
-
-// Any other unsure percentile is either faster or the same, whatever the tolerance was.
-fn may_be_slower(row: PercentileComparison) -> Bool {
-  row.verdict == :unsure and row.candidate.high > row.baseline.low
+fn has_percentile<G: Key + Owned + Copy>(
+  groups: Map<G, GroupComparison>,
+  is_wanted: fn(PercentileComparison) -> Bool,
+) -> Bool {
+  groups.any((_, group) => group.percentiles.any(is_wanted))
 }
 
 // Returns a table with each group's counts and then its percentiles, each side's unreadable

@@ -125,6 +125,7 @@ pub fn Histogram.buckets(self) -> List<Bucket> {
 // is the nearest-rank method. It returns none if the histogram is empty.
 pub fn Histogram.percentile(self, percent: Percent) -> Bucket? {
   claim (result is none) == (@total == 0)
+  claim if result is some(bucket) { bucket.low <= bucket.high }
   claim if result is some(bucket) {
     any at in 0..@buckets().size {
       bucket == @buckets()[at] and is_percentile(@buckets(), at, percent)

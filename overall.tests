@@ -213,8 +213,18 @@ test "an overall verdict is the one that sorting the latencies reaches, in any o
   expect reordered.overall_verdict() == found
 }
 
-test "a pattern can still name just a comparison's three fields" {
+test "a pattern can name a comparison's three public fields" {
   comparison = mixed([50])
-  Comparison { groups, baseline, candidate } = comparison
+  Comparison { groups, baseline, candidate, .. } = comparison
   expect (groups.size, baseline.record_count, candidate.record_count) == (2, 3, 3)
+}
+
+test "comparisons at two tolerances are equal just when all their verdicts are" {
+  expect mixed([50], tolerance: 5) == mixed([50], tolerance: 6)
+
+  baseline = report_of([timed(:read, 1000), timed(:write, 50)], precision: 7)
+  candidate = report_of([timed(:read, 1000), timed(:write, 40)], precision: 2)
+  sure = compare(baseline, candidate, [50], tolerance: 5)
+  unsure = compare(baseline, candidate, [50], tolerance: 2)
+  expect sure.groups == unsure.groups and sure != unsure
 }

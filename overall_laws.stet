@@ -3,14 +3,20 @@
 part of comparisons
 
 spec fn Comparison.has_verdict(self, verdict: Verdict) -> Bool {
-  any _, found in @groups {
-    any row in found.percentiles { row.verdict == verdict }
-  }
+  @has_row(row => row.verdict == verdict)
 }
 
 // Slower outranks faster, and faster outranks same. Only an unsure percentile makes it unsure.
-pub proof fn overall_follows_the_percentiles<G: Key + Owned + Copy>(comparison: Comparison<G>) {
+pub proof fn overall_follows_the_percentiles<G: Key + Owned + Copy>(
+  comparison: Comparison<G>,
+  baseline: Report<G>,
+  candidate: Report<G>,
+  percents: [Percent],
+  tolerance: Percent,
+) {
   spec overall = comparison.overall_verdict()
+
+  require comparison.compares(baseline, candidate, percents, tolerance)
 
   claim (overall == :slower) == comparison.has_verdict(:slower)
   claim if overall == :faster { comparison.has_verdict(:faster) }
@@ -38,6 +44,28 @@ pub proof fn overall_is_unsure_only_if_latencies_disagree<G: Key + Owned + Copy>
   require comparison.compares(baseline, candidate, percents, tolerance)
 
   claim (comparison.overall_verdict() == :unsure) == (at_best != at_worst)
+
+  prove every _, found in comparison.groups {
+    every row in found.percentiles {
+      row.baseline.low <= row.baseline.high and row.candidate.low <= row.candidate.high
+    }
+  }
+
+  prove every _, found in comparison.groups {
+    every row in found.percentiles { has_ordered_extremes(row, tolerance) }
+  }
+}
+
+// Its verdict is the one that its best and worst latencies share, if they do, and the best are no
+// slower than the worst.
+spec fn has_ordered_extremes(row: PercentileComparison, tolerance: Percent) -> Bool {
+  best = exact_verdict(row.baseline.high, row.candidate.low, tolerance)
+  worst = exact_verdict(row.baseline.low, row.candidate.high, tolerance)
+  if best == worst {
+    row.verdict == best
+  } else {
+    row.verdict == :unsure and best != :slower and worst != :faster
+  }
 }
 
 // The overall verdict if each percentile's latencies were known exactly, and gave this verdict.
@@ -112,7 +140,7 @@ pub proof fn overall_ignores_order<G: Key + Owned + Copy>(
     }
   }
 
-  same_rows_agree(comparison, other)
+  same_rows_agree(comparison, other, tolerance)
 }
 
 spec fn Comparison.has_rows_of(self, other: Comparison<G>) -> Bool {
@@ -121,10 +149,14 @@ spec fn Comparison.has_rows_of(self, other: Comparison<G>) -> Bool {
   }
 }
 
-proof fn same_rows_agree<G: Key + Owned + Copy>(first: Comparison<G>, second: Comparison<G>) {
+proof fn same_rows_agree<G: Key + Owned + Copy>(
+  first: Comparison<G>,
+  second: Comparison<G>,
+  tolerance: Percent,
+) {
   require first.has_rows_of(second), second.has_rows_of(first)
 
-  claim first.overall_verdict() == second.overall_verdict()
+  claim judge_groups(first.groups, tolerance) == judge_groups(second.groups, tolerance)
 }
 
 // Some percentile of a group that both sides have gets this verdict, if its latencies are sorted.
@@ -248,6 +280,6 @@ proof fn no_change_is_hidden<G: Key + Owned + Copy>(
     prove comparison.groups.get(group) is some(found)
       and found.percentiles.get(at) is some(row)
       and (row.verdict == :unsure or row.verdict == sorted)
-      and (sorted != :slower or row.candidate.high > row.baseline.low)
+      and (sorted != :slower or could_be_slower(row.baseline, row.candidate, tolerance))
   }
 }
