@@ -1,6 +1,8 @@
 // What a report says of the records that couldn't be read, with README.md's shape and functions.
 
-import ./commands { Kind, backward, counts_by_kind, good, kind_of, latency_of, read_record, short }
+import ./commands {
+  Kind, backward, counts_by_kind, good, kind_of, latency_of, read_record, short, timed,
+}
 import ./samples { fixed_trace, prefixed_trace }
 import ./tracelat { Bucket, Problem, Report, RunLimit, Shape, Unreadable, analyze, analyze_chunks }
 
@@ -76,6 +78,18 @@ test "a summary has a line for more only if it doesn't show every run" {
   expect report.summary().ends_with("  record 9, at byte 143: cut off by the end of the trace\n")
   expect report.summary(max_runs: 1)
     .ends_with("  and 5 more (1 too short, 1 cut off, 3 no latency)\n")
+}
+
+test "a summary takes the largest limit, as an analysis does" {
+  limit = Int.max_value()
+  trace = prefixed_trace(List.filled(25, [timed(:read, 100), backward].list()).join([]))
+  report = analyze(trace, kind_of, latency_of, max_runs: limit)
+
+  all = report.summary(max_runs: limit)
+  expect all.count("  record ") == 25 and all.ends_with("  record 49, at byte 841: no latency\n")
+
+  first = report.summary()
+  expect first.count("  record ") == 20 and first.ends_with("  and 5 more (5 no latency)\n")
 }
 
 test "the last listed run doesn't take in later records that have its problem" {
