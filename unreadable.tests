@@ -4,7 +4,9 @@ import ./commands {
   Kind, backward, counts_by_kind, good, kind_of, latency_of, read_record, short, timed,
 }
 import ./samples { fixed_trace, prefixed_trace }
-import ./tracelat { Bucket, Problem, Report, RunLimit, Shape, Unreadable, analyze, analyze_chunks }
+import ./tracelat {
+  Bucket, Problem, Report, RunLimit, Shape, Unreadable, analyze, analyze_chunks, pool,
+}
 
 // It has four runs, the last of which is a good record that's cut off.
 const mixed_trace = prefixed_trace([
@@ -197,6 +199,22 @@ test "a limit keeps the first runs whole, and changes nothing else" (
       max_runs: max_runs,
     )
   }
+}
+
+test "every call that has a limit on runs takes any that an analysis does" (
+  samples: [Sample],
+  limit: RunLimit,
+) {
+  trace = prefixed_trace(samples.map(bytes_of))
+  whole = analyze(trace, kind_of, latency_of, max_runs: Int.max_value())
+  limited = analyze(trace, kind_of, latency_of, max_runs: limit)
+  expect limited.unreadable.size == min(limit, whole.unreadable.size)
+  expect analyze_in_chunks(trace, chunk_size: 7, max_runs: limit) == limited
+  expect pool([whole], max_runs: limit) == limited
+
+  summary = whole.summary(max_runs: limit)
+  expect summary.count("  record") == limited.unreadable.size
+  expect summary.contains(" more (") == (limit < whole.unreadable.size)
 }
 
 type Few = Int where 0 <= it <= 6
