@@ -146,7 +146,7 @@ Leave no field out before the last one that you declare, or those after it get t
 
 **Unreadable records.** Those in a row that have the same problem make one run. A report lists the first `max_runs` runs, each of them whole, and only counts the rest. The limit is 1,000 unless you give another, from 0 up, and it changes nothing else in the report. To ignore some commands, give them a group of their own. If `latency_of` returns none for them, they use up the list.
 
-A summary shows the first 20 of the listed runs, unless it's given a `max_runs` of its own. Its last line counts all the unreadable records that it doesn't show, as in `and 5 more (1 too short, 1 cut off, 3 no latency)`.
+A summary shows the first 20 of the listed runs, unless it's given a `max_runs` of its own, which can be any that an analysis takes, such as `Int.max_value()` for all. Its last line counts all the unreadable records that it doesn't show, as in `and 5 more (1 too short, 1 cut off, 3 no latency)`.
 
 **Pools.** Every count adds up, and groups come in order of first appearance. A pool's precision is the lowest of its reports', and its cost follows their buckets and listed runs, not their records. It lists the runs that they list, in order, up to its own `max_runs`, which is 1,000 unless you give another. A run's `trace` counts from 0 across everything pooled, including empty traces, and its `index` and `offset` stay those within that trace. Runs from different traces never join. A summary of several traces starts each run with its trace, as in `trace 2, record 1, at byte 19: no latency`.
 

@@ -180,7 +180,7 @@ pub fn Report.count_unreadable(self, kind: ProblemKind) -> Size { @kind_counts[I
 pub fn Report.summary<G: Key + Owned + Copy + Shown>(
   self,
   percents: [Percent] = default_percents,
-  max_runs: Size = 20,
+  max_runs: RunLimit = 20,
 ) -> Text {
   var heading: List<Text> = ["group", "count"]
   for percent in percents { heading.push(percentile_name(percent)) }
