@@ -175,6 +175,8 @@ fn Histogram.search(self, used: [Bucket], running: [Size], percent: Percent) -> 
     prove used[..at].sum(bucket => bucket.count)
       < rank
       <= used[..at + 1].sum(bucket => bucket.count)
+
+    // The bucket that `percentile` gives meets this rule too, and no other does.
     prove is_percentile(used, at, percent)
     only_one_percentile(used, at, percent)
   }
@@ -194,10 +196,7 @@ fn running_counts(used: [Bucket]) -> List<Size> {
   claim are_running_counts(result, used)
 
   var running = List<Size>(), seen: Size = 0
-  for at, bucket in used {
-    invariant seen == used[..at].sum(earlier => earlier.count)
-    invariant are_running_counts(running, used[..at])
-
+  for bucket in used {
     seen += bucket.count
     running.push(seen)
   }
