@@ -206,7 +206,7 @@ Proved of a comparison:
 - It has just the groups that either report has, each with its two counts, and gone or new if one side lacks it. Each of the others has the percentiles that you asked for, in order, with each report's own bucket.
 - It has each side's counts of records and of unreadable ones.
 - The overall verdict is slower just when some percentile's verdict is slower, so a slowdown near the tolerance can be unsure instead. It's faster only if some percentile is faster, and same only if all are the same.
-- Whatever the two precisions, the overall verdict is unsure just when latencies from the compared buckets could give two different overall verdicts.
+- Whatever the two precisions, the overall verdict is unsure only if latencies from the compared buckets could give two different overall verdicts.
 - There's an overall verdict just when the sides share a group and you asked for a percentile.
 - The overall verdict doesn't depend on the order of either report's groups, or of the percentiles.
 
@@ -231,4 +231,4 @@ Only tested:
 - That the time for a summary or a comparison grows with its buckets plus its percentiles, and not with their product.
 - That a `Decoder`'s time and memory stay linear, and that a pool's cost doesn't grow with its records. An analysis's memory in bytes is only measured by hand.
 
-test/importer.sh adds the package to a fresh program, proves its claims there, and checks that the examples above print what's shown.
+test/importer.sh adds the package to a fresh program, proves its claims there, and checks that the examples above print what's shown. The example of comparing is only tested: test/nightly.sh checks its exit code and its `failed:` lines on good and bad runs.
