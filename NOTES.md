@@ -22,6 +22,9 @@
     their product.
 15. Whatever the two precisions, the overall verdict is unsure only if latencies from the compared
     buckets could give two different overall verdicts.
+16. My program can be released, whichever of the package's calls it makes, with no proofs or settings
+    of my own.
+17. The package only panics explicitly.
 
 ## Other rules
 - The decoder never guesses at damage, since any bytes may be a real record, and the format gets no

@@ -157,19 +157,30 @@ pub fn Histogram.percentiles(self, percents: [Percent]) -> List<Bucket>? {
   if @total == 0 { return none }
   if percents.is_empty() { return List<Bucket>() }
   used = @buckets()
-  running = running_counts(used)
-  percents.map(percent => @search(used, running, percent))
+
+  // How many latencies are in each bucket and those before it.
+  var running = List<Size>(), seen: Size = 0
+  for bucket in used {
+    seen += bucket.count
+    running.push(seen)
+  }
+
+  prove are_running_counts(running, used)
+  percents.map(percent => used[@search(running, percent)])
 }
 
-// Finds a percentile by halving, given the histogram's buckets and their running counts.
-fn Histogram.search(self, used: [Bucket], running: [Size], percent: Percent) -> Bucket {
-  proved require @total > 0 and used == @buckets() and are_running_counts(running, used)
+// Finds the position of a percentile's bucket by halving the buckets' running counts.
+fn Histogram.search(self, running: [Size], percent: Percent) -> Size {
+  spec used = @buckets()
 
-  claim @percentile(percent) == result
+  // As a `proved require`, this condition's call of `buckets` would stop importers' releases.
+  claim if @total > 0 and are_running_counts(running, used) {
+    result < used.size and @percentile(percent) == used[result]
+  }
 
   rank = @rank_of(percent)
   at = running.partition_point(count => count < rank)
-  proof {
+  proof if @total > 0 and are_running_counts(running, used) {
     prove used.size > 0 and running[used.size - 1] == @total
     prove at < used.size
     prove used[..at].sum(bucket => bucket.count)
@@ -181,27 +192,12 @@ fn Histogram.search(self, used: [Bucket], running: [Size], percent: Percent) -> 
     only_one_percentile(used, at, percent)
   }
 
-  used[at]
+  at
 }
 
 // Returns the position of a percentile's latency among them all in order, counting from 1.
 fn Histogram.rank_of(self, percent: Percent) -> Int {
   max(@total.mul_div(percent.units, units_in_whole, :ceiling) else never, 1)
-}
-
-// Returns how many latencies are in each bucket and those before it.
-fn running_counts(used: [Bucket]) -> List<Size> {
-  proved require used.sum(bucket => bucket.count) <= Size.largest()
-
-  claim are_running_counts(result, used)
-
-  var running = List<Size>(), seen: Size = 0
-  for bucket in used {
-    seen += bucket.count
-    running.push(seen)
-  }
-
-  running
 }
 
 fn Histogram.bucket_at(self, index: Size) -> Bucket {
