@@ -112,6 +112,7 @@ pub proof fn coarser_counts_are_exact(
   prove every own in 0..bucket_count(precision) {
     histogram.count_at(own) == latencies.count(latency => index_of(latency, precision) == own)
   } by {
+    // A latency is between a bucket's edges just when it has that bucket's index.
     inside_is_by_index(latencies, own, precision)
   }
 
