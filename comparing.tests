@@ -1,7 +1,6 @@
 // Comparisons of reports, with README.md's shape and functions.
 
-import ./commands { Kind, backward, report_of, timed }
-import ./samples { prefixed_trace }
+import ./helpers { Kind, backward, prefixed_trace, report_of, timed }
 import ./tracelat {
   Bucket, GroupComparison, Percent, PercentileComparison, Precision, RecordCounts, Report, Verdict,
   analyze, compare, pool,

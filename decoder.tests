@@ -1,10 +1,10 @@
-import ./samples { Command, fixed_trace, prefixed_trace }
+import ./helpers { SmallCommand, fixed_trace, prefixed_trace }
 
-const read = Command { opcode: 2, submit: 100, complete: 350 }
-const write = Command { opcode: 1, submit: 400, complete: 900 }
+const read = SmallCommand { opcode: 2, submit: 100, complete: 350 }
+const write = SmallCommand { opcode: 1, submit: 400, complete: 900 }
 
-fn entries_of(trace: [u8], chunk_size: Int = 1 << 20) -> List<Entry<Command>> {
-  var decoder = Decoder<Command>(), entries = List<Entry<Command>>()
+fn entries_of(trace: [u8], chunk_size: Int = 1 << 20) -> List<Entry<SmallCommand>> {
+  var decoder = Decoder<SmallCommand>(), entries = List<Entry<SmallCommand>>()
   for chunk in trace.chunks(chunk_size) {
     decoder.push(chunk)
     while decoder.next() is some(entry) { entries.push(entry) }
@@ -15,7 +15,7 @@ fn entries_of(trace: [u8], chunk_size: Int = 1 << 20) -> List<Entry<Command>> {
   entries
 }
 
-fn outcomes_of(trace: [u8]) -> List<Outcome<Command>> {
+fn outcomes_of(trace: [u8]) -> List<Outcome<SmallCommand>> {
   entries_of(trace).map(entry => entry.outcome)
 }
 
@@ -34,7 +34,11 @@ test "a short record doesn't borrow bytes from the next" {
     == [:unreadable(:too_short(4, 5)), :decoded(write)]
 }
 
-test "old and new versions give the same commands" (commands: [Command], extra: [u8; 3], kept: u8) {
+test "old and new versions give the same commands" (
+  commands: [SmallCommand],
+  extra: [u8; 3],
+  kept: u8,
+) {
   expected = commands.map(command => Outcome.decoded(command))
   extended = commands.map(command => concat([command.bytes(), extra]))
   ragged = commands.map(command => concat([command.bytes(), extra[..(command.opcode ^ kept) % 4]]))
@@ -61,7 +65,7 @@ test "a trace can have no records, but needs a header" {
 }
 
 test "a decoder that refused its header keeps refusing" {
-  var decoder = Decoder<Command>()
+  var decoder = Decoder<SmallCommand>()
   expect decoder.push("some other file") fails :not_a_trace
   expect decoder.push(prefixed_trace([read.bytes()])) fails :not_a_trace
   expect decoder.end() fails :not_a_trace
@@ -69,7 +73,7 @@ test "a decoder that refused its header keeps refusing" {
 }
 
 test "a decoder keeps only the bytes that it hasn't decoded" {
-  var decoder = Decoder<Command>()
+  var decoder = Decoder<SmallCommand>()
   decoder.push(fixed_trace(5, []))
   for _ in 0..100 {
     decoder.push(read.bytes())
@@ -78,7 +82,7 @@ test "a decoder keeps only the bytes that it hasn't decoded" {
 }
 
 test "a caller who falls behind isn't slowed by the records that are waiting" {
-  var decoder = Decoder<Command>()
+  var decoder = Decoder<SmallCommand>()
   decoder.push(fixed_trace(5, []) + List.filled(50_000_000, u8(0)))
   for _ in 0..100_000 {
     decoder.push(read.bytes())
@@ -93,7 +97,10 @@ type Few = Int where 0 <= it <= 30
 
 test "any order of calls gives the same records, in linear time and memory" (turns: [Turn]) {
   trace = prefixed_trace(List.filled_by(6 * turns.size, n => copy (read.bytes() + [9])[..n % 7]))
-  var decoder = Decoder<Command>(), entries = List<Entry<Command>>(), pushed = 0, moved = 0
+  var decoder = Decoder<SmallCommand>()
+  var entries = List<Entry<SmallCommand>>()
+  var pushed = 0
+  var moved = 0
   for turn in turns {
     chunk = trace[pushed..].first_items(turn.bytes)
     (waiting, size_before) = (decoder.buffer.size - decoder.at, decoder.buffer.size)

@@ -1,6 +1,6 @@
 // A comparison's overall verdict, with README.md's shape and functions.
 
-import ./commands { Kind, backward, report_of, timed }
+import ./helpers { Kind, backward, report_of, timed }
 import ./tracelat { Comparison, Percent, Precision, Report, Verdict, compare, pool }
 
 const old_trace = [timed(:read, 100), timed(:read, 200), timed(:write, 50)]

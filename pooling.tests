@@ -1,6 +1,6 @@
 // Pools of reports, with README.md's shape and functions.
 
-import ./commands { Kind, backward, counts_by_kind, good, report_of, short, timed }
+import ./helpers { Kind, backward, counts_by_kind, good, report_of, short, timed }
 import ./tracelat { BadPool, Bucket, Precision, Report, Unreadable, pool }
 
 const trace_a = [timed(:read, 10), timed(:read, 1000), timed(:read, 1003), timed(:flush, 7)]

@@ -1,21 +1,29 @@
-data Command { opcode: u8, queue: u16, submit: u64, complete: u64 }
-Command is Shape { submit as 6, complete as 3 }
+data MixedWidths { opcode: u8, queue: u16, submit: u64, complete: u64 }
+MixedWidths is Shape { submit as 6, complete as 3 }
 
-const command_bytes: [u8] = [2, 0x34, 0x12, 1, 2, 3, 4, 5, 6, 0xff, 0xfe, 0xfd]
-const command = Command { opcode: 2, queue: 0x1234, submit: 0x0605_0403_0201, complete: 0xfd_feff }
+const mixed_bytes: [u8] = [2, 0x34, 0x12, 1, 2, 3, 4, 5, 6, 0xff, 0xfe, 0xfd]
+
+const mixed_widths = MixedWidths {
+  opcode: 2,
+  queue: 0x1234,
+  submit: 0x0605_0403_0201,
+  complete: 0xfd_feff,
+}
 
 test "fields are read in order, each at its declared width" {
-  expect decode_record<Command>(command_bytes) == command
+  expect decode_record<MixedWidths>(mixed_bytes) == mixed_widths
 }
 
 test "trailing fields are skipped" (extra: [u8]) {
-  expect decode_record<Command>(concat([command_bytes, extra])) == command
+  expect decode_record<MixedWidths>(concat([mixed_bytes, extra])) == mixed_widths
 }
 
 test "a record that ends before the shape does is refused" {
   length = each(0..12)
-  expect decode_record<Command>(command_bytes[..length]) fails :too_short(length: found, needed: 12)
-    and found == length
+  expect decode_record<MixedWidths>(mixed_bytes[..length]) fails :too_short(
+    length: found,
+    needed: 12,
+  ) and found == length
 }
 
 data Unsigned { a: u8, b: u16, c: u32, d: u64 }
@@ -105,11 +113,11 @@ test "every type is read right at every width, on each side of the sign bit" {
   expect_every_width(List.filled(36, each(u8(0), 0x7f, 0x80, 0xff)))
 }
 
-data Extended { base: Command, reserved: [u8; 2], stages: [u16; 2] }
+data Extended { base: MixedWidths, reserved: [u8; 2], stages: [u16; 2] }
 
 test "a shape can hold another shape, and arrays" {
-  expect decode_record<Extended>(concat([command_bytes, [7, 8, 1, 1, 2, 0]]))
-    == Extended { base: command, reserved: [7, 8], stages: [257, 2] }
+  expect decode_record<Extended>(concat([mixed_bytes, [7, 8, 1, 1, 2, 0]]))
+    == Extended { base: mixed_widths, reserved: [7, 8], stages: [257, 2] }
 }
 
 data Stage { ticks: u32 }

@@ -1,22 +1,22 @@
-import ./samples { Command, fixed_trace, prefixed_trace }
+import ./helpers { SmallCommand, fixed_trace, kind_of, latency_of, prefixed_trace, record_of }
 
-type Kind = read | write | flush
-
-fn kind_of(command: Command) -> Kind { Kind.all[command.opcode % 3] }
-
-fn latency_of(command: Command) -> u64? { u64.of(Int(command.complete) - command.submit) }
-
-fn command(kind: Kind, submit: u16, complete: u16) -> List<u8> {
-  Command { opcode: u8(Int(kind)), submit, complete }.bytes()
-}
-
-fn analyze_in_chunks(trace: [u8], chunk_size: Int) -> Report<Kind> {
+fn analyze_in_chunks(trace: [u8], chunk_size: Int) -> Report<u8> {
   var rest = trace.chunks(chunk_size)
-  analyze_chunks(() => rest.next().map(chunk => copy chunk), kind_of, latency_of)
+  analyze_chunks(
+    () => rest.next().map(chunk => copy chunk),
+    SmallCommand.group,
+    SmallCommand.latency,
+  )
 }
 
 // Hands over chunks of these sizes, which may be empty, and then whatever is left of the trace.
-fn analyze_cut_into(trace: [u8], sizes: [Length], precision: Precision) -> Report<Kind> {
+fn analyze_cut_into<R: Shape, G: Key + Owned + Copy>(
+  trace: [u8],
+  sizes: [Length],
+  group_of: readonly fn(R) -> G,
+  ticks_of: readonly fn(R) -> u64?,
+  precision: Precision,
+) -> Report<G> {
   var at = 0, calls = 0
   report = analyze_chunks(() => {
     calls += 1
@@ -24,7 +24,7 @@ fn analyze_cut_into(trace: [u8], sizes: [Length], precision: Precision) -> Repor
     chunk = copy trace[at..].first_items(sizes.get(calls - 1) else trace.size)
     at += chunk.size
     chunk
-  }, kind_of, latency_of, precision)
+  }, group_of, ticks_of, precision)
 
   // It reads to the first none, and no further.
   expect calls == sizes.size + 2
@@ -33,11 +33,11 @@ fn analyze_cut_into(trace: [u8], sizes: [Length], precision: Precision) -> Repor
 
 test "a trace becomes a histogram for each group, and a list of what couldn't be read" {
   trace = prefixed_trace([
-    command(:read, 10, 30),
-    command(:write, 20, 1021) + [7, 7, 7],
+    record_of(:read, 10, 30),
+    record_of(:write, 20, 1021) + [7, 7, 7],
     [0, 1],
-    command(:flush, 50, 49),
-    command(:read, 60, 60),
+    record_of(:flush, 50, 49),
+    record_of(:read, 60, 60),
   ]) + [5, 0, 0]
 
   report = analyze(trace, kind_of, latency_of)
@@ -45,24 +45,24 @@ test "a trace becomes a histogram for each group, and a list of what couldn't be
   expect report.groups[:read].buckets().map(bucket => bucket.low) == [0, 20]
   expect report.groups[:write].percentile(99) == Bucket { low: 1000, high: 1003, count: 1 }
   expect report.unreadable == [
-    Unreadable { index: 2, offset: 25, count: 1, problem: :too_short(2, 5) },
-    Unreadable { index: 3, offset: 29, count: 1, problem: :no_latency },
-    Unreadable { index: 5, offset: 43, count: 1, problem: :cut_off },
+    Unreadable { index: 2, offset: 45, count: 1, problem: :too_short(2, 15) },
+    Unreadable { index: 3, offset: 49, count: 1, problem: :no_latency },
+    Unreadable { index: 5, offset: 83, count: 1, problem: :cut_off },
   ]
 }
 
 test "the caller chooses the precision" {
-  report = analyze(fixed_trace(5, [command(:read, 0, 1000)]), kind_of, latency_of, precision: 0)
+  report = analyze(fixed_trace(15, [record_of(:read, 0, 1000)]), kind_of, latency_of, precision: 0)
   expect report.groups[:read].buckets() == [Bucket { low: 512, high: 1023, count: 1 }]
 }
 
 test "each precision is kept, from memory and in chunks" {
   precision = each(0..=16)
-  trace = fixed_trace(5, [command(:read, 0, 65_535)])
+  trace = fixed_trace(15, [record_of(:read, 0, 65_535)])
   report = if each(true, false) {
     analyze(trace, kind_of, latency_of, precision)
   } else {
-    analyze_cut_into(trace, [9], precision)
+    analyze_cut_into(trace, [9], kind_of, latency_of, precision)
   }
 
   // The latencies from 2^15 to 2^16 - 1 share 2^precision buckets, and this one is in the last.
@@ -72,16 +72,16 @@ test "each precision is kept, from memory and in chunks" {
 }
 
 test "an empty chunk doesn't end the trace, wherever it comes" {
-  trace = prefixed_trace([command(:read, 1, 4), command(:write, 2, 9)])
+  trace = prefixed_trace([record_of(:read, 1, 4), record_of(:write, 2, 9)])
   var sizes = List<Length>.filled(each(0..=trace.size), 1)
-  report = analyze_cut_into(trace, sizes + [0, 0], precision: 7)
+  report = analyze_cut_into(trace, sizes + [0, 0], kind_of, latency_of, precision: 7)
   expect report.count_in(:read) == 1 and report.count_in(:write) == 1 and report.unreadable == []
 }
 
 test "a tick counter that wraps can be measured across the wrap" {
-  trace = fixed_trace(5, [command(:read, 65_530, 4)])
-  report = analyze(trace, kind_of, (c: Command) => u64(c.complete -% c.submit))
-  expect report.groups[:read].percentile(50)?.low == 10
+  trace = fixed_trace(5, [SmallCommand { opcode: 2, submit: 65_530, complete: 4 }.bytes()])
+  report = analyze(trace, (_: SmallCommand) => 0, c => u64(c.complete -% c.submit))
+  expect report.groups[0].percentile(50)?.low == 10
 }
 
 data Narrow { submit: u64, complete: u64 }
@@ -94,8 +94,8 @@ test "a tick counter that's narrower than its type wraps at its own width" {
 }
 
 test "records may straddle the pieces of a long trace, and the longest may span two" {
-  longest = command(:write, 0, 9) + List.filled(65_530, u8(0))
-  trace = prefixed_trace(List.filled(20_000, command(:read, 1, 4)) + [longest, longest])
+  longest = record_of(:write, 0, 9) + List.filled(65_520, u8(0))
+  trace = prefixed_trace(List.filled(20_000, record_of(:read, 1, 4)) + [longest, longest])
   report = analyze(trace, kind_of, latency_of)
   expect report.count_in(:read) == 20_000 and report.count_in(:write) == 2
   expect report.unreadable == []
@@ -114,7 +114,7 @@ test "a failure to get the next chunk reaches the caller" {
 }
 
 test "a failure partway through a trace isn't taken for its end" {
-  var chunks = [fixed_trace(5, [command(:read, 1, 4)])].list()
+  var chunks = [fixed_trace(15, [record_of(:read, 1, 4)])].list()
   expect analyze_chunks(
     () => some(chunks.pop() else fail DiskError {}),
     kind_of,
@@ -123,7 +123,7 @@ test "a failure partway through a trace isn't taken for its end" {
 }
 
 // What's written for one record: a command, and then some number of its bytes and of zeros.
-data Written { command: Command, length: Length }
+data Written { command: SmallCommand, length: Length }
 
 type Length = Int where 0 <= it <= 9
 type ChunkSize = Int where 1 <= it <= 40
@@ -135,7 +135,7 @@ test "a report agrees with the commands that were written" (
   cuts: [Length],
   precision: Precision,
 ) {
-  var latencies = Map<Kind, List<u64>>(), bad = List<(Int, Problem)>()
+  var latencies = Map<u8, List<u64>>(), bad = List<(Int, Problem)>()
   for index, item in written {
     ticks = Int(item.command.complete) - item.command.submit
     if item.length < 5 {
@@ -143,7 +143,7 @@ test "a report agrees with the commands that were written" (
     } else if ticks < 0 {
       bad.push((index, :no_latency))
     } else {
-      latencies.get_or_insert(kind_of(item.command), []).push(u64(ticks))
+      latencies.get_or_insert(item.command.group(), []).push(u64(ticks))
     }
   }
 
@@ -156,14 +156,16 @@ test "a report agrees with the commands that were written" (
     bad.push((written.size, :cut_off))
   }
 
-  report = analyze(trace, kind_of, latency_of, precision)
-  expect analyze_cut_into(trace, cuts, precision) == report
-  expect analyze_in_chunks(trace, chunk_size) == analyze(trace, kind_of, latency_of)
+  report = analyze(trace, SmallCommand.group, SmallCommand.latency, precision)
+  expect analyze_cut_into(trace, cuts, SmallCommand.group, SmallCommand.latency, precision)
+    == report
+  expect analyze_in_chunks(trace, chunk_size)
+    == analyze(trace, SmallCommand.group, SmallCommand.latency)
   expect report.record_count == written.size + Int(is_cut_off)
   expect report.groups.keys() == latencies.keys()
-  for kind, expected in latencies {
-    used = report.groups[kind].buckets()
-    expect report.groups[kind].precision == precision
+  for group, expected in latencies {
+    used = report.groups[group].buckets()
+    expect report.groups[group].precision == precision
     expect used.sum(bucket => bucket.count) == expected.size
     for bucket in used {
       expect bucket.count == expected.count(ticks => bucket.low <= ticks <= bucket.high)
@@ -186,7 +188,7 @@ test "any bytes after a header give a report" (
 ) {
   header = if record_size == 0 { prefixed_trace([]) } else { fixed_trace(u16(record_size), []) }
   trace = concat([header, body])
-  report = analyze(trace, kind_of, latency_of)
+  report = analyze(trace, SmallCommand.group, SmallCommand.latency)
   expect report == analyze_in_chunks(trace, chunk_size)
   if record_size > 0 {
     expect report.record_count == body.size.ceil_div(record_size)

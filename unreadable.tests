@@ -1,9 +1,9 @@
 // What a report says of the records that couldn't be read, with README.md's shape and functions.
 
-import ./commands {
-  Kind, backward, counts_by_kind, good, kind_of, latency_of, read_record, short, timed,
+import ./helpers {
+  Kind, backward, counts_by_kind, fixed_trace, good, kind_of, latency_of, prefixed_trace, record_of,
+  short, timed,
 }
-import ./samples { fixed_trace, prefixed_trace }
 import ./tracelat {
   Bucket, Problem, Report, RunLimit, Shape, Unreadable, analyze, analyze_chunks, pool,
 }
@@ -120,7 +120,7 @@ fn queue_of(command: Checked) -> Int { command.queue }
 fn checked_latency(command: Checked) -> u64? { command.complete.checked_sub(command.submit) }
 
 test "invalid values have their own count, and short records of any length share one" {
-  reads = [1023, 1024, 65_535].map(queue => read_record(u16(queue), submit: 100, complete: 110))
+  reads = [1023, 1024, 65_535].map(queue => record_of(:read, 100, 110, u16(queue)))
   report = analyze(prefixed_trace(reads + [short, []]), queue_of, checked_latency, max_runs: 0)
   expect report.groups.keys() == [1023] and report.count_in(1023) == 1
   expect report.summary().ends_with("  and 4 more (2 too short, 2 invalid value)\n")
@@ -131,10 +131,10 @@ type Sample = fast | slow | nine_bytes | empty | bad_queue | backward
 
 table bytes_of(sample: Sample) -> List<u8> {
   :fast       => good
-  :slow       => read_record(queue: 1, submit: 0, complete: 5000)
+  :slow       => record_of(:read, submit: 0, complete: 5000, queue: 1)
   :nine_bytes => short
   :empty      => []
-  :bad_queue  => read_record(queue: 1024, submit: 100, complete: 110)
+  :bad_queue  => record_of(:read, submit: 100, complete: 110, queue: 1024)
   :backward   => backward
 }
 
