@@ -1,6 +1,6 @@
 // The helpers that more than one file of tests uses.
 
-import ./tracelat { Precision, Report, RunLimit, Shape, analyze }
+import ./tracelat { Precision, Report, RunLimit, Shape, analyze, analyze_chunks }
 
 pub fn fixed_trace(record_size: u16, records: [List<u8>]) -> List<u8> {
   concat(["CTRC", [1, 0], record_size.le_bytes(), records.join([])])
@@ -71,6 +71,25 @@ pub fn report_of(
   max_runs: RunLimit = 1000,
 ) -> Report<Kind> {
   analyze(prefixed_trace(records), kind_of, latency_of, precision, max_runs)
+}
+
+pub type ChunkSize = Int where 1 <= it <= 40
+
+pub fn chunks_of(trace: [u8], chunk_size: Int) -> Deque<List<u8>> {
+  var chunks = Deque<List<u8>>()
+  for chunk in trace.chunks(chunk_size) { chunks.push_back(copy chunk) }
+  chunks
+}
+
+pub fn analyze_in_chunks<R: Shape, G: Key + Owned + Copy>(
+  trace: [u8],
+  chunk_size: Int,
+  group_of: readonly fn(R) -> G,
+  ticks_of: readonly fn(R) -> u64?,
+  max_runs: RunLimit = 1000,
+) -> Report<G> {
+  var chunks = chunks_of(trace, chunk_size)
+  analyze_chunks(() => chunks.pop_front(), group_of, ticks_of, max_runs: max_runs)
 }
 
 pub fn counts_by_kind<G: Key + Owned + Copy>(report: Report<G>) -> List<Int> {

@@ -1,12 +1,6 @@
-import ./helpers { SmallCommand, fixed_trace, kind_of, latency_of, prefixed_trace, record_of }
-
-fn analyze_in_chunks(trace: [u8], chunk_size: Int) -> Report<u8> {
-  var rest = trace.chunks(chunk_size)
-  analyze_chunks(
-    () => rest.next().map(chunk => copy chunk),
-    SmallCommand.group,
-    SmallCommand.latency,
-  )
+import ./helpers {
+  ChunkSize, SmallCommand, analyze_in_chunks, fixed_trace, kind_of, latency_of, prefixed_trace,
+  record_of,
 }
 
 // Hands over chunks of these sizes, which may be empty, and then whatever is left of the trace.
@@ -104,7 +98,7 @@ test "records may straddle the pieces of a long trace, and the longest may span 
 test "a bad header fails the whole analysis" {
   expect analyze("", kind_of, latency_of) fails BadHeader.cut_off
   expect analyze("some other file", kind_of, latency_of) fails BadHeader.not_a_trace
-  expect analyze_in_chunks("CTRC", 3) fails BadHeader.cut_off
+  expect analyze_in_chunks("CTRC", 3, kind_of, latency_of) fails BadHeader.cut_off
 }
 
 data DiskError {}
@@ -126,7 +120,6 @@ test "a failure partway through a trace isn't taken for its end" {
 data Written { command: SmallCommand, length: Length }
 
 type Length = Int where 0 <= it <= 9
-type ChunkSize = Int where 1 <= it <= 40
 
 test "a report agrees with the commands that were written" (
   written: [Written],
@@ -159,7 +152,7 @@ test "a report agrees with the commands that were written" (
   report = analyze(trace, SmallCommand.group, SmallCommand.latency, precision)
   expect analyze_cut_into(trace, cuts, SmallCommand.group, SmallCommand.latency, precision)
     == report
-  expect analyze_in_chunks(trace, chunk_size)
+  expect analyze_in_chunks(trace, chunk_size, SmallCommand.group, SmallCommand.latency)
     == analyze(trace, SmallCommand.group, SmallCommand.latency)
   expect report.record_count == written.size + Int(is_cut_off)
   expect report.groups.keys() == latencies.keys()
@@ -189,7 +182,7 @@ test "any bytes after a header give a report" (
   header = if record_size == 0 { prefixed_trace([]) } else { fixed_trace(u16(record_size), []) }
   trace = concat([header, body])
   report = analyze(trace, SmallCommand.group, SmallCommand.latency)
-  expect report == analyze_in_chunks(trace, chunk_size)
+  expect report == analyze_in_chunks(trace, chunk_size, SmallCommand.group, SmallCommand.latency)
   if record_size > 0 {
     expect report.record_count == body.size.ceil_div(record_size)
   }

@@ -1,12 +1,10 @@
 // What a report says of the records that couldn't be read, with README.md's shape and functions.
 
 import ./helpers {
-  Kind, backward, counts_by_kind, fixed_trace, good, kind_of, latency_of, prefixed_trace, record_of,
-  short, timed,
+  ChunkSize, analyze_in_chunks, backward, chunks_of, counts_by_kind, fixed_trace, good, kind_of,
+  latency_of, prefixed_trace, record_of, short, timed,
 }
-import ./tracelat {
-  Bucket, Problem, Report, RunLimit, Shape, Unreadable, analyze, analyze_chunks, pool,
-}
+import ./tracelat { Bucket, Problem, RunLimit, Shape, Unreadable, analyze, analyze_chunks, pool }
 
 // It has four runs, the last of which is a good record that's cut off.
 const mixed_trace = prefixed_trace([
@@ -21,19 +19,9 @@ const mixed_trace = prefixed_trace([
   good,
 ]) + [15, 0, 2, 0, 0]
 
-fn analyze_in_chunks(trace: [u8], chunk_size: Int, max_runs: RunLimit) -> Report<Kind> {
-  var rest = trace.chunks(chunk_size)
-  analyze_chunks(
-    () => rest.next().map(chunk => copy chunk),
-    kind_of,
-    latency_of,
-    max_runs: max_runs,
-  )
-}
-
 test "a long trace with scattered bad records lists only its first 1,000 runs" {
-  var rest = prefixed_trace(List.filled(10_000, [good, short].list()).join([])).chunks(4096)
-  report = analyze_chunks(() => rest.next().map(chunk => copy chunk), kind_of, latency_of)
+  var chunks = chunks_of(prefixed_trace(List.filled(10_000, [good, short].list()).join([])), 4096)
+  report = analyze_chunks(() => chunks.pop_front(), kind_of, latency_of)
   expect report.count_in(:read) == 10_000 and report.unreadable_count == 10_000
   expect counts_by_kind(report) == [10_000, 0, 0, 0]
   expect report.unreadable.size == 1000
@@ -51,7 +39,7 @@ test "a whole trace has the same limit of 1,000 runs" {
 
 test "the runs past the limit are counted by kind, wherever the chunks are cut" {
   report = analyze(mixed_trace, kind_of, latency_of, max_runs: 2)
-  expect report == analyze_in_chunks(mixed_trace, chunk_size: each(1, 7), max_runs: 2)
+  expect report == analyze_in_chunks(mixed_trace, each(1, 7), kind_of, latency_of, max_runs: 2)
   expect report.count_in(:read) == 3 and counts_by_kind(report) == [3, 0, 1, 3]
   expect report.summary().ends_with("""
     7 of 10 records couldn't be read
@@ -161,8 +149,6 @@ fn runs_in(samples: [Sample]) -> List<Unreadable> {
   runs
 }
 
-type ChunkSize = Int where 1 <= it <= 40
-
 test "a limit keeps the first runs whole, and changes nothing else" (
   samples: [Sample],
   is_cut_off: Bool,
@@ -190,14 +176,7 @@ test "a limit keeps the first runs whole, and changes nothing else" (
 
     expect report.groups == unlimited.groups and report.groups.keys() == unlimited.groups.keys()
     expect (report == unlimited) == (max_runs >= runs.size)
-
-    var rest = trace.chunks(chunk_size)
-    expect report == analyze_chunks(
-      () => rest.next().map(chunk => copy chunk),
-      queue_of,
-      checked_latency,
-      max_runs: max_runs,
-    )
+    expect report == analyze_in_chunks(trace, chunk_size, queue_of, checked_latency, max_runs)
   }
 }
 
@@ -209,7 +188,7 @@ test "every call that has a limit on runs takes any that an analysis does" (
   whole = analyze(trace, kind_of, latency_of, max_runs: Int.max_value())
   limited = analyze(trace, kind_of, latency_of, max_runs: limit)
   expect limited.unreadable.size == min(limit, whole.unreadable.size)
-  expect analyze_in_chunks(trace, chunk_size: 7, max_runs: limit) == limited
+  expect analyze_in_chunks(trace, 7, kind_of, latency_of, max_runs: limit) == limited
   expect pool([whole], max_runs: limit) == limited
 
   summary = whole.summary(max_runs: limit)
