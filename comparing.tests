@@ -1,6 +1,8 @@
 // Comparisons of reports, with README.md's shape and functions.
 
-import ./helpers { Kind, backward, prefixed_trace, report_of, timed }
+import ./helpers {
+  Kind, WholePercent, backward, prefixed_trace, report_of, sorted_percentile, timed,
+}
 import ./tracelat {
   Bucket, GroupComparison, Percent, PercentileComparison, Precision, RecordCounts, Report, Verdict,
   analyze, compare, pool,
@@ -160,29 +162,29 @@ test "groups come in the baseline's order, and then the candidate's" (
 }
 
 // These are close together, so that each verdict is common.
-type Nearby = u64 where 900 <= it <= 1100
-type Whole = Int where 0 <= it <= 100
-type Slight = Int where 0 <= it <= 20
+type LatencyWithin10Percent = u64 where 900 <= it <= 1100
+type ToleranceUpTo20 = Int where 0 <= it <= 20
 
-data Side { first: Nearby, rest: List<Nearby>, precision: Precision }
+data Side {
+  first: LatencyWithin10Percent,
+  rest: List<LatencyWithin10Percent>,
+  precision: Precision,
+}
 
 fn Side.pooled(self) -> Report<Kind> {
   pool([reads([@first], @precision), reads(@rest.map(latency => u64(latency)), precision: 16)])
 }
 
-fn Side.sorted_percentile(self, percent: Whole) -> Int {
-  sorted = ([@first] + @rest).sorted()
-  Int(sorted[max((sorted.size * percent).ceil_div(100), 1) - 1])
-}
+fn Side.latencies(self) -> List<u64> { ([@first] + @rest).map(latency => u64(latency)) }
 
 test "a verdict on two pools is the one that sorting their latencies reaches" (
   baseline: Side,
   candidate: Side,
-  percent: Whole,
-  tolerance: Slight,
+  percent: WholePercent,
+  tolerance: ToleranceUpTo20,
 ) {
-  before = baseline.sorted_percentile(percent)
-  after = candidate.sorted_percentile(percent)
+  before = try sorted_percentile(baseline.latencies(), percent)
+  after = try sorted_percentile(candidate.latencies(), percent)
   comparison =
     compare(baseline.pooled(), candidate.pooled(), [Percent(percent)], Percent(tolerance))
   match comparison.groups[:read].percentiles[0].verdict {

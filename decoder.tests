@@ -91,9 +91,9 @@ test "a caller who falls behind isn't slowed by the records that are waiting" {
 }
 
 // A caller pushes so many bytes, and then asks for so many records.
-data Turn { bytes: Few, records: Few }
+data Turn { bytes: TurnSize, records: TurnSize }
 
-type Few = Int where 0 <= it <= 30
+type TurnSize = Int where 0 <= it <= 30
 
 test "any order of calls gives the same records, in linear time and memory" (turns: [Turn]) {
   trace = prefixed_trace(List.filled_by(6 * turns.size, n => copy (read.bytes() + [9])[..n % 7]))

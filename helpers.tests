@@ -100,3 +100,14 @@ pub fn counts_by_kind<G: Key + Owned + Copy>(report: Report<G>) -> List<Int> {
     report.count_unreadable(:no_latency),
   ]
 }
+
+// For a limit on runs, or anything else that should often be below a drawn list's size.
+pub type SmallCount = Int where 0 <= it <= 6
+
+pub type WholePercent = Int where 0 <= it <= 100
+
+// The tests' model of a percentile. It's none if there are no latencies.
+pub fn sorted_percentile(latencies: [u64], percent: WholePercent) -> Int? {
+  rank = max((latencies.size * percent).ceil_div(100), 1)
+  Int(try latencies.sorted().get(rank - 1))
+}

@@ -1,6 +1,6 @@
 // A comparison's overall verdict, with README.md's shape and functions.
 
-import ./helpers { Kind, backward, report_of, timed }
+import ./helpers { Kind, WholePercent, backward, report_of, sorted_percentile, timed }
 import ./tracelat { Comparison, Percent, Precision, Report, Verdict, compare, pool }
 
 const old_trace = [timed(:read, 100), timed(:read, 200), timed(:write, 50)]
@@ -149,28 +149,31 @@ test "overlapping buckets are still unsure if none is faster, or if they could b
 }
 
 // These are close together, so that each verdict is common.
-type Nearby = u64 where 950 <= it <= 1050
-type Slight = Int where 0 <= it <= 8
-type Whole = Int where 0 <= it <= 100
+type LatencyWithin5Percent = u64 where 950 <= it <= 1050
+type ToleranceUpTo8 = Int where 0 <= it <= 8
 
-data Timing { kind: Kind, latency: Nearby }
+data Timing { kind: Kind, latency: LatencyWithin5Percent }
 
-fn report_from(timings: [Timing], precision: Precision) -> Report<Kind> {
+fn report_of_timings(timings: [Timing], precision: Precision) -> Report<Kind> {
   report_of(timings.map(timing => timed(timing.kind, timing.latency)), precision)
 }
 
-fn sorted_percentile(timings: [Timing], kind: Kind, percent: Whole) -> Int? {
-  sorted = timings.filter(timing => timing.kind == kind).map(timing => Int(timing.latency)).sorted()
-  sorted.get(max((sorted.size * percent).ceil_div(100), 1) - 1)
+fn latencies_of_kind(timings: [Timing], kind: Kind) -> List<u64> {
+  timings.filter(timing => timing.kind == kind).map(timing => u64(timing.latency))
 }
 
 // The overall verdict on latencies that are known exactly.
-fn by_sorting(old: [Timing], new: [Timing], percents: [Whole], tolerance: Slight) -> Verdict? {
+fn by_sorting(
+  old: [Timing],
+  new: [Timing],
+  percents: [WholePercent],
+  tolerance: ToleranceUpTo8,
+) -> Verdict? {
   var pairs = List<(Int, Int)>()
   for kind in Kind.all {
     for percent in percents {
-      before = sorted_percentile(old, kind, percent) else continue
-      after = sorted_percentile(new, kind, percent) else continue
+      before = sorted_percentile(latencies_of_kind(old, kind), percent) else continue
+      after = sorted_percentile(latencies_of_kind(new, kind), percent) else continue
       pairs.push((before, after))
     }
   }
@@ -185,13 +188,13 @@ test "an overall verdict is the one that sorting the latencies reaches, in any o
   before: [Timing],
   after: [Timing],
   precisions: (Precision, Precision),
-  wholes: [Whole],
-  tolerance: Slight,
+  wholes: [WholePercent],
+  tolerance: ToleranceUpTo8,
 ) {
   percents = wholes.map(whole => Percent(whole))
   found = compare(
-    report_from(before, precisions.0),
-    report_from(after, precisions.1),
+    report_of_timings(before, precisions.0),
+    report_of_timings(after, precisions.1),
     percents,
     Percent(tolerance),
   ).overall_verdict()
@@ -204,8 +207,8 @@ test "an overall verdict is the one that sorting the latencies reaches, in any o
   }
 
   reordered = compare(
-    report_from(before.reversed(), precisions.0),
-    report_from(after.reversed(), precisions.1),
+    report_of_timings(before.reversed(), precisions.0),
+    report_of_timings(after.reversed(), precisions.1),
     percents.reversed(),
     Percent(tolerance),
   )

@@ -1,6 +1,6 @@
 // Pools of reports, with README.md's shape and functions.
 
-import ./helpers { Kind, backward, counts_by_kind, good, report_of, short, timed }
+import ./helpers { Kind, SmallCount, backward, counts_by_kind, good, report_of, short, timed }
 import ./tracelat { BadPool, Bucket, Precision, Report, Unreadable, pool }
 
 const trace_a = [timed(:read, 10), timed(:read, 1000), timed(:read, 1003), timed(:flush, 7)]
@@ -125,13 +125,12 @@ test "a pool is refused only if a count can't hold its records or its traces" {
   expect "{BadPool.too_large}" == "a pool can't cover more than 2^56 records or traces"
 }
 
-type Sample = command(Kind, u32) | too_short | no_latency
-type Few = Int where 0 <= it <= 6
+type DrawnRecord = command(Kind, u32) | too_short | no_latency
 
-data Analysis { samples: List<Sample>, precision: Precision, max_runs: Few }
+data Analysis { records: List<DrawnRecord>, precision: Precision, max_runs: SmallCount }
 
-fn bytes_of(sample: Sample) -> List<u8> {
-  match sample {
+fn DrawnRecord.bytes(self) -> List<u8> {
+  match self {
     :command(kind, latency) => timed(kind, latency)
     :too_short => short
     :no_latency => backward
@@ -139,14 +138,14 @@ fn bytes_of(sample: Sample) -> List<u8> {
 }
 
 fn Analysis.report(self) -> Report<Kind> {
-  report_of(@samples.map(bytes_of), @precision, @max_runs)
+  report_of(@records.map(DrawnRecord.bytes), @precision, @max_runs)
 }
 
 test "a pool counts what one trace of all its records would, in whatever steps it's made" (
   first: Analysis,
   rest: [Analysis],
-  step: Few,
-  max_runs: Few,
+  step: SmallCount,
+  max_runs: SmallCount,
 ) {
   analyses = [first] + rest
   reports = analyses.map(analysis => analysis.report())
@@ -155,7 +154,10 @@ test "a pool counts what one trace of all its records would, in whatever steps i
   expect pooled.trace_count == analyses.size
   expect pooled.precision == analyses.map(analysis => analysis.precision).min()
 
-  whole = report_of(analyses.flat_map(analysis => analysis.samples.map(bytes_of)), pooled.precision)
+  whole = report_of(
+    analyses.flat_map(analysis => analysis.records.map(DrawnRecord.bytes)),
+    pooled.precision,
+  )
   expect pooled.groups == whole.groups and pooled.groups.keys() == whole.groups.keys()
   expect pooled.record_count == whole.record_count
   expect pooled.unreadable_count == whole.unreadable_count

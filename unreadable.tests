@@ -1,8 +1,8 @@
 // What a report says of the records that couldn't be read, with README.md's shape and functions.
 
 import ./helpers {
-  ChunkSize, analyze_in_chunks, backward, chunks_of, counts_by_kind, fixed_trace, good, kind_of,
-  latency_of, prefixed_trace, record_of, short, timed,
+  ChunkSize, SmallCount, analyze_in_chunks, backward, chunks_of, counts_by_kind, fixed_trace, good,
+  kind_of, latency_of, prefixed_trace, record_of, short, timed,
 }
 import ./tracelat { Bucket, Problem, RunLimit, Shape, Unreadable, analyze, analyze_chunks, pool }
 
@@ -96,16 +96,16 @@ test "zeros after a version 1 trace are counted as commands" {
   expect report.groups[:flush].buckets() == [Bucket { low: 0, high: 0, count: 2 }]
 }
 
-type Queue = u16 where it < 1024
+type ValidQueue = u16 where it < 1024
 
 // Unlike a Command, this can have an invalid value.
-data Checked { opcode: u8, queue: Queue, submit: u64, complete: u64 }
+data CheckedCommand { opcode: u8, queue: ValidQueue, submit: u64, complete: u64 }
 
-Checked is Shape { submit as 6, complete as 6 }
+CheckedCommand is Shape { submit as 6, complete as 6 }
 
-fn queue_of(command: Checked) -> Int { command.queue }
+fn queue_of(command: CheckedCommand) -> Int { command.queue }
 
-fn checked_latency(command: Checked) -> u64? { command.complete.checked_sub(command.submit) }
+fn checked_latency(command: CheckedCommand) -> u64? { command.complete.checked_sub(command.submit) }
 
 test "invalid values have their own count, and short records of any length share one" {
   reads = [1023, 1024, 65_535].map(queue => record_of(:read, 100, 110, u16(queue)))
@@ -115,9 +115,9 @@ test "invalid values have their own count, and short records of any length share
 }
 
 // There are only a few, so that neighbors often have the same problem.
-type Sample = fast | slow | nine_bytes | empty | bad_queue | backward
+type StockRecord = fast | slow | nine_bytes | empty | bad_queue | backward
 
-table bytes_of(sample: Sample) -> List<u8> {
+table bytes_of(record: StockRecord) -> List<u8> {
   :fast       => good
   :slow       => record_of(:read, submit: 0, complete: 5000, queue: 1)
   :nine_bytes => short
@@ -126,7 +126,7 @@ table bytes_of(sample: Sample) -> List<u8> {
   :backward   => backward
 }
 
-table problem_of(sample: Sample) -> Problem? {
+table problem_of(record: StockRecord) -> Problem? {
   :fast or :slow => none
   :nine_bytes    => :too_short(9, 15)
   :empty         => :too_short(0, 15)
@@ -134,10 +134,10 @@ table problem_of(sample: Sample) -> Problem? {
   :backward      => :no_latency
 }
 
-// Every run in a trace of these samples, worked out without decoding it.
-fn runs_in(samples: [Sample]) -> List<Unreadable> {
+// Every run in a trace of these records, worked out without decoding it.
+fn runs_in(records: [StockRecord]) -> List<Unreadable> {
   var runs = List<Unreadable>(), index = 0, offset = 8
-  for alike in samples.chunks_by(sample => sample) {
+  for alike in records.chunks_by(record => record) {
     if problem_of(alike[0]) is some(problem) {
       runs.push(Unreadable { index, offset, count: alike.size, problem })
     }
@@ -150,13 +150,13 @@ fn runs_in(samples: [Sample]) -> List<Unreadable> {
 }
 
 test "a limit keeps the first runs whole, and changes nothing else" (
-  samples: [Sample],
+  records: [StockRecord],
   is_cut_off: Bool,
   chunk_size: ChunkSize,
 ) {
-  var trace = prefixed_trace(samples.map(bytes_of)), runs = runs_in(samples)
+  var trace = prefixed_trace(records.map(bytes_of)), runs = runs_in(records)
   if is_cut_off {
-    runs.push(Unreadable { index: samples.size, offset: trace.size, count: 1, problem: :cut_off })
+    runs.push(Unreadable { index: records.size, offset: trace.size, count: 1, problem: :cut_off })
     trace.extend([15, 0, 2])
   }
 
@@ -165,13 +165,13 @@ test "a limit keeps the first runs whole, and changes nothing else" (
   for max_runs in 0..=runs.size + 1 {
     report = analyze(trace, queue_of, checked_latency, max_runs: max_runs)
     expect report.unreadable == runs.first_items(max_runs)
-    expect report.record_count == samples.size + Int(is_cut_off)
+    expect report.record_count == records.size + Int(is_cut_off)
     expect report.unreadable_count == runs.sum(run => run.count)
     expect counts_by_kind(report) == [
-      samples.count(sample => sample is :nine_bytes | :empty),
-      samples.count(sample => sample is :bad_queue),
+      records.count(record => record is :nine_bytes | :empty),
+      records.count(record => record is :bad_queue),
       Int(is_cut_off),
-      samples.count(sample => sample is :backward),
+      records.count(record => record is :backward),
     ]
 
     expect report.groups == unlimited.groups and report.groups.keys() == unlimited.groups.keys()
@@ -181,10 +181,10 @@ test "a limit keeps the first runs whole, and changes nothing else" (
 }
 
 test "every call that has a limit on runs takes any that an analysis does" (
-  samples: [Sample],
+  records: [StockRecord],
   limit: RunLimit,
 ) {
-  trace = prefixed_trace(samples.map(bytes_of))
+  trace = prefixed_trace(records.map(bytes_of))
   whole = analyze(trace, kind_of, latency_of, max_runs: Int.max_value())
   limited = analyze(trace, kind_of, latency_of, max_runs: limit)
   expect limited.unreadable.size == min(limit, whole.unreadable.size)
@@ -196,18 +196,16 @@ test "every call that has a limit on runs takes any that an analysis does" (
   expect summary.contains(" more (") == (limit < whole.unreadable.size)
 }
 
-type Few = Int where 0 <= it <= 6
-
 test "a summary's last line covers the runs past either limit" (
-  samples: [Sample],
-  kept: Few,
-  shown: Few,
+  records: [StockRecord],
+  kept: SmallCount,
+  shown: SmallCount,
 ) {
-  report = analyze(prefixed_trace(samples.map(bytes_of)), queue_of, checked_latency, max_runs: kept)
-  runs = runs_in(samples)
+  report = analyze(prefixed_trace(records.map(bytes_of)), queue_of, checked_latency, max_runs: kept)
+  runs = runs_in(records)
   var expected = runs.first_items(min(kept, shown)).map(run => "  {run}")
   if runs.get(expected.size) is some(first_hidden) {
-    hidden = samples[first_hidden.index..].filter_map(problem_of)
+    hidden = records[first_hidden.index..].filter_map(problem_of)
     kinds = [
       "{hidden.count(problem => problem is :too_short(..))} too short",
       "{hidden.count(problem => problem is :invalid_value)} invalid value",

@@ -1,13 +1,6 @@
 // Pools and compares reports that are large in each way that costs time.
 import tracelat
-
-// The report of a trace whose records are these numbers, all in one group. Each is its own latency,
-// apart from 0, which has none.
-fn report_of(numbers: [u64], group: Int, precision: tracelat.Precision) -> tracelat.Report<Int> {
-  var trace = concat(["CTRC", [1, 0, 8, 0]])
-  for number in numbers { trace.put_le64(number) }
-  tracelat.analyze(trace, (_: u64) => group, n => if n == 0 { none } else { n }, precision)
-}
+import ./numbers { report_of_numbers }
 
 // It uses every bucket of the finest precision but the first.
 fn has_right_buckets() -> Bool {
@@ -16,17 +9,17 @@ fn has_right_buckets() -> Bool {
     for kept in (1 << 16)..(2 << 16) { lows.push(u64(kept) << shift) }
   }
 
-  finest = report_of(lows, group: 0, precision: 16)
-  coarse = report_of(lows, group: 0, precision: 7)
+  finest = report_of_numbers(lows, group: 0, precision: 16)
+  coarse = report_of_numbers(lows, group: 0, precision: 7)
   doubled = tracelat.pool([finest, finest])
   tracelat.pool([doubled, coarse]).groups
-      == report_of(lows + lows + lows, group: 0, precision: 7).groups
+      == report_of_numbers(lows + lows + lows, group: 0, precision: 7).groups
     and tracelat.compare(finest, doubled).groups[0].percentiles.all(p => p.verdict == :same)
 }
 
 // Each report has a run and a group of its own, so a pool that copied itself would take hours.
 fn has_right_groups() -> Bool {
-  reports = List.filled_by(200_000, at => report_of([0, 100], group: at, precision: 7))
+  reports = List.filled_by(200_000, at => report_of_numbers([0, 100], group: at, precision: 7))
   pooled = tracelat.pool(reports, max_runs: Int.max_value())
   summary = tracelat.compare(pooled, pooled).summary()
   pooled.groups.size == 200_000

@@ -1,6 +1,7 @@
 // Summarizes and compares reports that have many buckets, at many percentiles.
 import random
 import tracelat { Percent, Report }
+import ./numbers { report_of_numbers }
 
 // From 16 µs to 67 ms, in nanosecond ticks.
 fn random_latencies(count: Int, seed: u64) -> List<u64> {
@@ -11,10 +12,8 @@ fn random_latencies(count: Int, seed: u64) -> List<u64> {
   })
 }
 
-fn report_of(latencies: [u64]) -> Report<Int> {
-  var trace = concat(["CTRC", [1, 0, 8, 0]])
-  for latency in latencies { trace.put_le64(latency) }
-  tracelat.analyze(trace, (_: u64) => 0, n => n, precision: 16)
+fn finest_report(latencies: [u64]) -> Report<Int> {
+  report_of_numbers(latencies, group: 0, precision: 16)
 }
 
 // Evenly spaced percents up to 100: rising, falling and shuffled.
@@ -33,8 +32,8 @@ fn holds_percentile(bucket: tracelat.Bucket, sorted: [u64], percent: Percent) ->
 fn check_a_plot() {
   before = random_latencies(5_000_000, seed: 1).sorted()
   after = random_latencies(5_000_000, seed: 2).sorted()
-  baseline = report_of(random_latencies(5_000_000, seed: 1))
-  candidate = report_of(random_latencies(5_000_000, seed: 2))
+  baseline = finest_report(random_latencies(5_000_000, seed: 1))
+  candidate = finest_report(random_latencies(5_000_000, seed: 2))
   for percents in orders_of(1000) {
     start = Clock.monotonic()
     rows = tracelat.compare(baseline, candidate, percents).groups[0].percentiles
@@ -79,8 +78,8 @@ fn time_of(job: Job, report: Report<Int>, percents: [Percent]) -> Duration {
 // Many buckets and many percentiles together cost about what they cost apart. The margin is for a
 // busy machine, and is far less than even one cheap pass over the buckets for each percentile.
 fn check_that_costs_add() {
-  large = report_of(random_latencies(2_000_000, seed: 1))
-  tiny = report_of([1])
+  large = finest_report(random_latencies(2_000_000, seed: 1))
+  tiny = finest_report([1])
   for job in Job.all {
     for_buckets = time_of(job, large, [100])
     for count in [10, 100, 1000, 100_000] {
