@@ -73,6 +73,21 @@ test "reports with no groups still give their unreadable records, listed or not"
     """
 }
 
+test "a comparison at no percentiles prints only the counts" {
+  baseline = report_of([timed(:read, 100), timed(:flush, 7)])
+  candidate = report_of([timed(:read, 200), timed(:read, 200), timed(:write, 5)])
+  expect compare(baseline, candidate, percents: []).summary() == """
+    group  measure  baseline  candidate  change  verdict
+    read     count         1          2       -        -
+    flush    count         1          0       -     gone
+    write    count         0          1       -      new
+    baseline: 0 of 2 records couldn't be read
+    candidate: 0 of 3 records couldn't be read
+    overall: -
+
+    """
+}
+
 test "the percentiles are the summary's, or else just those given, in their order" {
   report = report_of(old_trace)
   expect compare(report, report).groups[:read].percentiles.map(found => found.percent)

@@ -1,4 +1,6 @@
-import ./helpers { SmallCommand, fixed_trace, prefixed_trace }
+import sim
+import tasks
+import ./helpers { Command, SmallCommand, fixed_trace, good, prefixed_trace }
 
 const read = SmallCommand { opcode: 2, submit: 100, complete: 350 }
 const write = SmallCommand { opcode: 1, submit: 400, complete: 900 }
@@ -70,6 +72,22 @@ test "a decoder that refused its header keeps refusing" {
   expect decoder.push(prefixed_trace([read.bytes()])) fails :not_a_trace
   expect decoder.end() fails :not_a_trace
   expect decoder.next() is none
+}
+
+test "a decoder can be ended twice, but a push after that panics" {
+  var decoder = Decoder<Command>()
+  decoder.push(prefixed_trace([good]))
+  expect decoder.end() succeeds
+  expect decoder.end() succeeds
+  expect decoder.next()?.outcome
+    == :decoded(Command { opcode: 2, queue: 0, submit: 100, complete: 110 })
+  expect decoder.next() is none
+
+  sim.allow_panics(1)
+  expect tasks.isolated(() => {
+    var ended = copy decoder
+    ended.push(good)
+  }) fails tasks.StopReport { reason: :panic, .. }
 }
 
 test "a decoder keeps only the bytes that it hasn't decoded" {

@@ -92,6 +92,13 @@ test "a summary names traces only if there are several, even empty ones" {
     .ends_with("  trace 0, record 1, at byte 19: no latency\n")
 }
 
+test "a run that's printed by itself doesn't name its trace" {
+  pooled = pool([report_of([]), report_of([backward])])
+  expect pooled.unreadable.map(run => (run.trace, "{run}"))
+    == [(1, "record 0, at byte 8: no latency")]
+  expect pooled.summary().ends_with("\n  trace 1, record 0, at byte 8: no latency\n")
+}
+
 test "pooling no reports is refused" {
   expect pool(List<Report<Kind>>()) fails BadPool.no_reports
   expect "{BadPool.no_reports}" == "there are no reports to pool"

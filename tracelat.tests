@@ -1,6 +1,6 @@
 import ./helpers {
   ChunkSize, SmallCommand, analyze_in_chunks, fixed_trace, kind_of, latency_of, prefixed_trace,
-  record_of,
+  record_of, report_of, timed,
 }
 
 // Hands over chunks of these sizes, which may be empty, and then whatever is left of the trace.
@@ -65,6 +65,17 @@ test "each precision is kept, from memory and in chunks" {
   expect report.groups[:read].buckets() == [Bucket { low, high: 65_535, count: 1 }]
 }
 
+test "a percent's last decimal can move it past the finest precision's last exact bucket" {
+  report =
+    report_of([timed(:read, 131_071), timed(:read, 131_072), timed(:read, 131_073)], precision: 16)
+  expect report.summary(percents: [0, 33.333333, 33.333334]) == """
+    group  count      p0  p33.333333     p33.333334
+    read       3  131071      131071  131072-131073
+    0 of 3 records couldn't be read
+
+    """
+}
+
 test "an empty chunk doesn't end the trace, wherever it comes" {
   trace = prefixed_trace([record_of(:read, 1, 4), record_of(:write, 2, 9)])
   var sizes = List<Length>.filled(each(0..=trace.size), 1)
@@ -99,6 +110,16 @@ test "a bad header fails the whole analysis" {
   expect analyze("", kind_of, latency_of) fails BadHeader.cut_off
   expect analyze("some other file", kind_of, latency_of) fails BadHeader.not_a_trace
   expect analyze_in_chunks("CTRC", 3, kind_of, latency_of) fails BadHeader.cut_off
+}
+
+test "an endless stream is refused as soon as its bad header is whole" {
+  var calls = 0
+  expect analyze_chunks(() => {
+    calls += 1
+    if calls == 1 { concat(["CTRX"]) } else { List.filled(4, u8(0)) }
+  }, kind_of, latency_of) fails BadHeader.not_a_trace
+
+  expect calls == 2
 }
 
 data DiskError {}

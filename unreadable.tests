@@ -96,6 +96,32 @@ test "zeros after a version 1 trace are counted as commands" {
   expect report.groups[:flush].buckets() == [Bucket { low: 0, high: 0, count: 2 }]
 }
 
+test "a version 1 trace whose records are too short has one run of them, and then its cut end" {
+  report = analyze(fixed_trace(9, []) + List.filled(31, u8(0)), kind_of, latency_of)
+  expect report.summary(percents: []) == """
+    group  count
+    4 of 4 records couldn't be read
+      records 0 to 2, at byte 8: a length of 9, where the shape needs 15
+      record 3, at byte 35: cut off by the end of the trace
+
+    """
+}
+
+test "joining two traces loses a record that pooling their reports keeps" {
+  trace = prefixed_trace([timed(:read, 10)])
+  joined = analyze(trace + trace, kind_of, latency_of)
+  expect joined.count_in(:read) == 1
+  expect joined.summary().ends_with("""
+    1 of 2 records couldn't be read
+      record 1, at byte 25: cut off by the end of the trace
+
+    """)
+
+  report = analyze(trace, kind_of, latency_of)
+  pooled = pool([report, report])
+  expect pooled.count_in(:read) == 2 and pooled.unreadable_count == 0 and pooled.unreadable == []
+}
+
 type ValidQueue = u16 where it < 1024
 
 // Unlike a Command, this can have an invalid value.
