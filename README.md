@@ -210,7 +210,7 @@ Proved of a comparison:
 - There's an overall verdict just when the sides share a group and you asked for a percentile.
 - The overall verdict doesn't depend on the order of either report's groups, or of the percentiles.
 
-verdicts.stet, `Report.describes` in report_laws.stet, pool_laws.stet, comparison_laws.stet and overall_laws.stet say exactly what those claims mean.
+fates.stet, `Report.describes` in report_laws.stet, pool_laws.stet, comparison_laws.stet and overall_laws.stet say exactly what those claims mean.
 
 Where the proofs stop:
 - **Damage.** The records are whatever the trace's bytes and lengths say they are. Nothing proves that they're the commands that the simulator wrote, or that your shape matches its layout.

@@ -53,8 +53,8 @@ pub proof fn a_verdict_is_found_by_sorting<G: Key + Owned + Copy>(
   candidate: Report<G>,
   percents: [Percent],
   tolerance: Percent,
-  baseline_records: [verdicts.Verdict<G>],
-  candidate_records: [verdicts.Verdict<G>],
+  baseline_records: [Fate<G>],
+  candidate_records: [Fate<G>],
   group: G,
   at: Int,
 ) {

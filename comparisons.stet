@@ -4,9 +4,9 @@ part comparison_laws, overall_laws
 
 import unicode
 import ./changes { Verdict, change_text, could_be_slower, exact_verdict, judge_buckets }
+import ./fates { Fate, latencies_in }
 import ./histogram { Bucket, Histogram, Percent }
 import ./reports { Report, edges_text, percentile_name }
-import ./verdicts { latencies_in }
 
 pub const default_tolerance: Percent = 5
 

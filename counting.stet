@@ -4,12 +4,10 @@
 // prove again for their own functions.
 
 import ./decoder { Decoder }
+import ./fates { Fate, cut_record, fates_of, has_header, leftover, records_carry_on, whole_records }
 import ./framing { BadHeader, read_header }
-import ./reports { Report, RunLimit, count_entry, verdict_on_entry }
+import ./reports { Report, RunLimit, count_entry, fate_of_entry }
 import ./shapes { Shape }
-import ./verdicts {
-  Verdict, cut_record, has_header, leftover, records_carry_on, verdicts_of, whole_records,
-}
 
 // Counts the records that the trace's next bytes complete. seen is the trace so far, which only
 // proofs keep.
@@ -56,7 +54,7 @@ pub fn count_end<R: Shape, G: Key + Owned + Copy>(
   claim report.precision == old report.precision
   claim if is_caught_up(old reader, old report, seen, group_of, latency_of, max_runs) {
     succeeds == has_header(seen)
-      and (fails or report.describes(verdicts_of(seen, group_of, latency_of), max_runs))
+      and (fails or report.describes(fates_of(seen, group_of, latency_of), max_runs))
   }
 
   reader.end()
@@ -100,10 +98,10 @@ fn count_ready<R: Shape, G: Key + Owned + Copy>(
 
     // The record that was counted is the first of those that were ready.
     proof {
-      verdict = verdict_on_entry(entry, group_of, latency_of)
+      fate = fate_of_entry(entry, group_of, latency_of)
       prove identical(
         ready(before, group_of, latency_of),
-        [verdict] + ready(reader, group_of, latency_of),
+        [fate] + ready(reader, group_of, latency_of),
       )
     }
   }
@@ -142,12 +140,12 @@ pub spec fn is_caught_up<R: Shape, G: Key + Owned + Copy>(
     and report.describes(whole_records(known, seen[8..], group_of, latency_of), max_runs)
 }
 
-// The verdicts on the records that a decoder can give without more bytes.
+// The fates of the records that a decoder can give without more bytes.
 spec fn ready<R: Shape, G: Key + Owned + Copy>(
   reader: Decoder<R>,
   group_of: fn(R) -> G,
   latency_of: fn(R) -> u64?,
-) -> [Verdict<G>] {
+) -> [Fate<G>] {
   known = reader.framing else return []
   whole = whole_records(known, reader.unread(), group_of, latency_of)
   if reader.is_ended { whole + cut_record<G>(leftover(known, reader.unread())) } else { whole }

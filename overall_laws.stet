@@ -162,8 +162,8 @@ proof fn same_rows_agree<G: Key + Owned + Copy>(
 // Some percentile of a group that both sides have gets this verdict, if its latencies are sorted.
 spec fn sorting_finds<G: Key + Owned + Copy>(
   verdict: Verdict,
-  baseline_records: [verdicts.Verdict<G>],
-  candidate_records: [verdicts.Verdict<G>],
+  baseline_records: [Fate<G>],
+  candidate_records: [Fate<G>],
   percents: [Percent],
   tolerance: Percent,
 ) -> Bool {
@@ -176,8 +176,8 @@ spec fn sorting_finds<G: Key + Owned + Copy>(
 
 // It's none if either side lacks the group.
 spec fn sorted_verdict<G: Key + Owned + Copy>(
-  baseline_records: [verdicts.Verdict<G>],
-  candidate_records: [verdicts.Verdict<G>],
+  baseline_records: [Fate<G>],
+  candidate_records: [Fate<G>],
   group: G,
   percent: Percent,
   tolerance: Percent,
@@ -200,8 +200,8 @@ pub proof fn overall_is_found_by_sorting<G: Key + Owned + Copy>(
   candidate: Report<G>,
   percents: [Percent],
   tolerance: Percent,
-  baseline_records: [verdicts.Verdict<G>],
-  candidate_records: [verdicts.Verdict<G>],
+  baseline_records: [Fate<G>],
+  candidate_records: [Fate<G>],
 ) {
   spec is_slower = sorting_finds(:slower, baseline_records, candidate_records, percents, tolerance)
   spec is_faster = sorting_finds(:faster, baseline_records, candidate_records, percents, tolerance)
@@ -255,8 +255,8 @@ proof fn no_change_is_hidden<G: Key + Owned + Copy>(
   candidate: Report<G>,
   percents: [Percent],
   tolerance: Percent,
-  baseline_records: [verdicts.Verdict<G>],
-  candidate_records: [verdicts.Verdict<G>],
+  baseline_records: [Fate<G>],
+  candidate_records: [Fate<G>],
   group: G,
   at: Int,
 ) {

@@ -73,7 +73,7 @@ pub proof fn a_pool_tallies_all_the_records<G: Key + Owned + Copy>(
   pooled: Report<G>,
   reports: [Report<G>],
   max_runs: RunLimit,
-  traces: [[Verdict<G>]],
+  traces: [[Fate<G>]],
 ) {
   require pooled.is_pool_of(reports, max_runs), traces.size == reports.size
   require every at, report in reports { report.tallies(traces[at]) }
@@ -101,9 +101,9 @@ pub proof fn a_pool_tallies_all_the_records<G: Key + Owned + Copy>(
 pub proof fn the_same_records_give_the_same_counts<G: Key + Owned + Copy>(
   one: Report<G>,
   other: Report<G>,
-  verdicts: [Verdict<G>],
+  fates: [Fate<G>],
 ) {
-  require one.tallies(verdicts), other.tallies(verdicts), one.precision == other.precision
+  require one.tallies(fates), other.tallies(fates), one.precision == other.precision
 
   claim one.record_count == other.record_count and one.unreadable_count == other.unreadable_count
   claim every kind: ProblemKind { one.count_unreadable(kind) == other.count_unreadable(kind) }
@@ -117,14 +117,14 @@ pub proof fn the_same_records_give_the_same_counts<G: Key + Owned + Copy>(
 }
 
 // The records of one trace after another.
-spec fn joined<G: Key + Owned + Copy>(traces: [[Verdict<G>]]) -> [Verdict<G>] {
+spec fn joined<G: Key + Owned + Copy>(traces: [[Fate<G>]]) -> [Fate<G>] {
   decreases traces.size
 
   last = traces.last() else return []
   joined(traces[..traces.size - 1]) + last
 }
 
-proof fn problems_add_up<G: Key + Owned + Copy>(reports: [Report<G>], traces: [[Verdict<G>]]) {
+proof fn problems_add_up<G: Key + Owned + Copy>(reports: [Report<G>], traces: [[Fate<G>]]) {
   require traces.size == reports.size, every at, report in reports { report.tallies(traces[at]) }
   decreases reports.size
 
@@ -140,7 +140,7 @@ proof fn problems_add_up<G: Key + Owned + Copy>(reports: [Report<G>], traces: [[
   if traces.last() is some(last) {
     earlier = traces[..traces.size - 1]
     problems_add_up(reports[..earlier.size], earlier)
-    verdicts.problems_of_joined(joined(earlier), last)
+    fates.problems_of_joined(joined(earlier), last)
     problems_are_counted_by_kind(reports[earlier.size], problems_in(last))
   }
 }
@@ -158,7 +158,7 @@ proof fn problems_are_counted_by_kind<G: Key + Owned + Copy>(
 
 proof fn latencies_add_up<G: Key + Owned + Copy>(
   reports: [Report<G>],
-  traces: [[Verdict<G>]],
+  traces: [[Fate<G>]],
   group: G,
   precision: Precision,
 ) {
@@ -180,7 +180,7 @@ proof fn latencies_add_up<G: Key + Owned + Copy>(
   if traces.last() is some(last) {
     earlier = traces[..traces.size - 1]
     latencies_add_up(reports[..earlier.size], earlier, group, precision)
-    verdicts.latencies_of_joined(joined(earlier), last, group)
+    fates.latencies_of_joined(joined(earlier), last, group)
     if reports[earlier.size].groups.get(group) is some(found) {
       prove every index in 0..bucket_count(precision) {
         found.coarser_count(precision, index)

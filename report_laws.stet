@@ -3,29 +3,25 @@
 part of reports
 
 // It's the report of exactly these records, with this limit on the runs that it lists.
-internal spec fn Report.describes(self, verdicts: [Verdict<G>], max_runs: RunLimit) -> Bool {
+internal spec fn Report.describes(self, fates: [Fate<G>], max_runs: RunLimit) -> Bool {
   opaque
 
-  claim if result {
-    @record_count == verdicts.size and @unreadable.size <= max_runs
-  }
+  claim if result { @record_count == fates.size and @unreadable.size <= max_runs }
 
-  @trace_count == 1 and @tallies(verdicts) and @lists_problems(problems_in(verdicts), max_runs)
+  @trace_count == 1 and @tallies(fates) and @lists_problems(problems_in(fates), max_runs)
 }
 
 // Its buckets and counts are those of exactly these records, however many traces they came from.
-internal spec fn Report.tallies(self, verdicts: [Verdict<G>]) -> Bool {
-  @record_count == verdicts.size
-    and @bins_latencies(verdicts)
-    and @counts_problems(problems_in(verdicts))
+internal spec fn Report.tallies(self, fates: [Fate<G>]) -> Bool {
+  @record_count == fates.size and @bins_latencies(fates) and @counts_problems(problems_in(fates))
 }
 
 // Each group's histogram holds its records' latencies, and only a group with none is left out.
-spec fn Report.bins_latencies(self, verdicts: [Verdict<G>]) -> Bool {
+spec fn Report.bins_latencies(self, fates: [Fate<G>]) -> Bool {
   every group: G {
     match @groups.get(group) {
-      some(found) => found.holds(latencies_in(verdicts, group))
-      none => latencies_in(verdicts, group).size == 0
+      some(found) => found.holds(latencies_in(fates, group))
+      none => latencies_in(fates, group).size == 0
     }
   }
 }
@@ -75,13 +71,13 @@ spec fn written_out(first: Int, count: Int, problem: Problem) -> [(Int, Problem)
   }
 }
 
-pub spec fn verdict_on_entry<R: Shape, G: Key + Owned + Copy>(
+pub spec fn fate_of_entry<R: Shape, G: Key + Owned + Copy>(
   entry: Entry<R>,
   group_of: fn(R) -> G,
   latency_of: fn(R) -> u64?,
-) -> Verdict<G> {
+) -> Fate<G> {
   match entry.outcome {
-    :decoded(record) => verdict_on(record, group_of, latency_of)
+    :decoded(record) => fate_of(record, group_of, latency_of)
     :unreadable(problem) => :unreadable(problem)
   }
 }
@@ -90,12 +86,12 @@ pub spec fn verdict_on_entry<R: Shape, G: Key + Owned + Copy>(
 // is no coarser than the report's precision.
 pub proof fn a_groups_buckets_count_its_latencies<G: Key + Owned + Copy>(
   report: Report<G>,
-  verdicts: [Verdict<G>],
+  fates: [Fate<G>],
   group: G,
 ) {
-  require report.tallies(verdicts), report.groups.has(group)
+  require report.tallies(fates), report.groups.has(group)
 
-  spec latencies = latencies_in(verdicts, group)
+  spec latencies = latencies_in(fates, group)
   spec used = report.groups[group].buckets()
 
   claim every latency in latencies {
@@ -113,15 +109,15 @@ pub proof fn a_groups_buckets_count_its_latencies<G: Key + Owned + Copy>(
 // A group that has latencies is in the report, with the percentiles that sorting them finds.
 pub proof fn a_groups_percentile_is_found_by_sorting<G: Key + Owned + Copy>(
   report: Report<G>,
-  verdicts: [Verdict<G>],
+  fates: [Fate<G>],
   group: G,
   percent: Percent,
 ) {
-  spec latencies = latencies_in(verdicts, group)
+  spec latencies = latencies_in(fates, group)
   spec rank = max((latencies.size * percent.units + 99_999_999) / 100_000_000, 1)
 
   // No list that can be sorted is longer.
-  require report.tallies(verdicts), 1 <= latencies.size <= 1 << 48
+  require report.tallies(fates), 1 <= latencies.size <= 1 << 48
 
   claim report.groups.get(group) is some(found)
     and found.percentile(percent) is some(bucket)
@@ -136,18 +132,18 @@ pub proof fn a_groups_percentile_is_found_by_sorting<G: Key + Owned + Copy>(
 internal spec fn Report.extends(
   self,
   earlier: Report<G>,
-  added: [Verdict<G>],
+  added: [Fate<G>],
   max_runs: RunLimit,
 ) -> Bool {
   opaque
 
-  every start: Verdicts<G> {
+  every start: Fates<G> {
     if earlier.describes(start.list, max_runs) { @describes(start.list + added, max_runs) }
   }
 }
 
 // `every` over this covers lists of any length, and not just those that fit in memory.
-spec data Verdicts<G: Key + Owned + Copy> { list: List<Verdict<G>> }
+spec data Fates<G: Key + Owned + Copy> { list: List<Fate<G>> }
 
 // A latency goes into its group's histogram, and everything else but the count stays as it was.
 proof fn binning_extends<G: Key + Owned + Copy>(
@@ -173,12 +169,12 @@ proof fn binning_extends<G: Key + Owned + Copy>(
 
   claim later.extends(earlier, [:counted(group, latency)], max_runs)
 
-  prove every start: Verdicts<G> {
+  prove every start: Fates<G> {
     if earlier.describes(start.list, max_runs) {
       later.describes(start.list + [:counted(group, latency)], max_runs)
     }
   } by {
-    all = start.list + [Verdict<G>.counted(group, latency)]
+    all = start.list + [Fate<G>.counted(group, latency)]
     unfold earlier.describes(start.list, max_runs)
     prove identical(all[..all.size - 1], start.list)
     prove problems_in(all) == problems_in(start.list)
@@ -221,12 +217,12 @@ proof fn listing_extends<G: Key + Owned + Copy>(
 
   claim later.extends(earlier, [:unreadable(problem)], max_runs)
 
-  prove every start: Verdicts<G> {
+  prove every start: Fates<G> {
     if earlier.describes(start.list, max_runs) {
       later.describes(start.list + [:unreadable(problem)], max_runs)
     }
   } by {
-    all = start.list + [Verdict<G>.unreadable(problem)]
+    all = start.list + [Fate<G>.unreadable(problem)]
     problems = problems_in(start.list)
     kept = listed(earlier.unreadable)
     unfold earlier.describes(start.list, max_runs)

@@ -5,10 +5,10 @@ part pool_laws, pools, report_laws
 import unicode
 import ./buckets { Precision, bounds_of, bucket_count }
 import ./decoder { Entry }
+import ./fates { Fate, fate_of, latencies_in, problems_in }
 import ./histogram { Bucket, Histogram, Percent }
 import ./problems { Problem, ProblemKind }
 import ./shapes { Shape }
-import ./verdicts { Verdict, latencies_in, problems_in, verdict_on }
 
 // A run of count records in a row that have the same problem. index and offset are the first one's.
 // A trace that's read against the wrong shape can have billions, which a list of each wouldn't
@@ -109,7 +109,7 @@ pub fn count_entry<R: Shape, G: Key + Owned + Copy>(
 
   claim report.precision == old report.precision
   claim if entry.index == old report.record_count {
-    report.extends(old report, [verdict_on_entry(entry, group_of, latency_of)], max_runs)
+    report.extends(old report, [fate_of_entry(entry, group_of, latency_of)], max_runs)
   }
 
   match entry.outcome {

@@ -10,13 +10,13 @@ import ./changes
 import ./comparisons { compare_reports, default_tolerance }
 import ./counting { count_chunk, count_end, is_caught_up }
 import ./decoder
+import ./fates { fates_of, has_header, latencies_in }
 import ./framing { read_header }
 import ./histogram { default_precision }
 import ./problems
 import ./reports { can_pool, default_max_runs, default_percents, new_report, pool_reports }
 import ./shapes
 import ./sources { Source }
-import ./verdicts { has_header, latencies_in, verdicts_of }
 
 pub trait Shape = shapes.Shape
 
@@ -57,7 +57,7 @@ pub fn analyze<R: Shape, G: Key + Owned + Copy>(
   precision: Precision = default_precision,
   max_runs: RunLimit = default_max_runs,
 ) -> Report<G> fails BadHeader {
-  spec expected = verdicts_of(trace, group_of, latency_of)
+  spec expected = fates_of(trace, group_of, latency_of)
 
   // Only a bad header stops an analysis.
   claim succeeds == (read_header(trace) succeeds)
@@ -113,7 +113,7 @@ pub fn analyze_chunks<R: Shape, G: Key + Owned + Copy, E>(
 
   // This would be a claim, if one could name a local.
   prove source.status == :finished
-    and report.describes(verdicts_of(source.received, group_of, latency_of), max_runs)
+    and report.describes(fates_of(source.received, group_of, latency_of), max_runs)
   report
 }
 
@@ -163,7 +163,7 @@ fn analyze_source<R: Shape, G: Key + Owned + Copy, E>(
 
   // The report is of the records in all the chunks, joined, wherever they were cut.
   claim if was_new and succeeds {
-    result.describes(verdicts_of(source.received, group_of, latency_of), max_runs)
+    result.describes(fates_of(source.received, group_of, latency_of), max_runs)
   }
 
   var reader = Decoder<R>(), report = new_report<G>(precision)

@@ -6,34 +6,34 @@ import ./problems { Problem, ProblemKind }
 import ./shapes { Shape, decode_record }
 
 // A record's latency is counted in its group, or else it's reported as unreadable.
-pub spec type Verdict<G: Key + Owned + Copy> = counted(G, u64) | unreadable(Problem)
+pub spec type Fate<G: Key + Owned + Copy> = counted(G, u64) | unreadable(Problem)
 
 pub spec fn has_header(trace: [u8]) -> Bool { trace.size >= 8 and read_header(trace[..8]) succeeds }
 
-// One verdict for each of a trace's records, in order, including a last one that's cut off.
-pub spec fn verdicts_of<R: Shape, G: Key + Owned + Copy>(
+// One fate for each of a trace's records, in order, including a last one that's cut off.
+pub spec fn fates_of<R: Shape, G: Key + Owned + Copy>(
   trace: [u8],
   group_of: fn(R) -> G,
   latency_of: fn(R) -> u64?,
-) -> [Verdict<G>] {
+) -> [Fate<G>] {
   if trace.size < 8 { return [] }
   framing = read_header(trace[..8]) catch _ { return [] }
   whole_records(framing, trace[8..], group_of, latency_of)
     + cut_record<G>(leftover(framing, trace[8..]))
 }
 
-// The verdicts on the records that these bytes hold all of.
+// The fates of the records that these bytes hold all of.
 pub spec fn whole_records<R: Shape, G: Key + Owned + Copy>(
   framing: Framing,
   body: [u8],
   group_of: fn(R) -> G,
   latency_of: fn(R) -> u64?,
-) -> [Verdict<G>] {
+) -> [Fate<G>] {
   decreases body.size
 
   if not framing.has_record(body) { return [] }
   end = framing.stored_size(body)
-  [verdict_on_bytes(body[framing.prefix_size()..end], group_of, latency_of)]
+  [fate_of_bytes(body[framing.prefix_size()..end], group_of, latency_of)]
     + whole_records(framing, body[end..], group_of, latency_of)
 }
 
@@ -46,34 +46,34 @@ pub spec fn leftover(framing: Framing, body: [u8]) -> [u8] {
   if framing.has_record(body) { leftover(framing, body[framing.stored_size(body)..]) } else { body }
 }
 
-pub spec fn cut_record<G: Key + Owned + Copy>(bytes: [u8]) -> [Verdict<G>] {
+pub spec fn cut_record<G: Key + Owned + Copy>(bytes: [u8]) -> [Fate<G>] {
   if bytes.size == 0 { [] } else { [:unreadable(:cut_off)] }
 }
 
-pub spec fn verdict_on_bytes<R: Shape, G: Key + Owned + Copy>(
+pub spec fn fate_of_bytes<R: Shape, G: Key + Owned + Copy>(
   bytes: [u8],
   group_of: fn(R) -> G,
   latency_of: fn(R) -> u64?,
-) -> Verdict<G> {
+) -> Fate<G> {
   record = decode_record<R>(bytes) catch problem { return :unreadable(problem) }
-  verdict_on(record, group_of, latency_of)
+  fate_of(record, group_of, latency_of)
 }
 
-pub spec fn verdict_on<R: Shape, G: Key + Owned + Copy>(
+pub spec fn fate_of<R: Shape, G: Key + Owned + Copy>(
   record: R,
   group_of: fn(R) -> G,
   latency_of: fn(R) -> u64?,
-) -> Verdict<G> {
+) -> Fate<G> {
   latency = latency_of(record) else return :unreadable(:no_latency)
   :counted(group_of(record), latency)
 }
 
 // The latencies of a group's records.
-pub spec fn latencies_in<G: Key + Owned + Copy>(verdicts: [Verdict<G>], group: G) -> [u64] {
-  decreases verdicts.size
+pub spec fn latencies_in<G: Key + Owned + Copy>(fates: [Fate<G>], group: G) -> [u64] {
+  decreases fates.size
 
-  last = verdicts.last() else return []
-  earlier = latencies_in(verdicts[..verdicts.size - 1], group)
+  last = fates.last() else return []
+  earlier = latencies_in(fates[..fates.size - 1], group)
   if last is :counted(its_group, latency) and its_group == group {
     earlier + [latency]
   } else {
@@ -82,15 +82,15 @@ pub spec fn latencies_in<G: Key + Owned + Copy>(verdicts: [Verdict<G>], group: G
 }
 
 // The index and the problem of each unreadable record.
-pub spec fn problems_in<G: Key + Owned + Copy>(verdicts: [Verdict<G>]) -> [(Int, Problem)] {
-  decreases verdicts.size
+pub spec fn problems_in<G: Key + Owned + Copy>(fates: [Fate<G>]) -> [(Int, Problem)] {
+  decreases fates.size
 
-  claim every at in 0..result.size { result[at].0 < verdicts.size }
+  claim every at in 0..result.size { result[at].0 < fates.size }
   claim every at in 1..result.size { result[at - 1].0 < result[at].0 }
 
-  last = verdicts.last() else return []
-  earlier = problems_in(verdicts[..verdicts.size - 1])
-  if last is :unreadable(problem) { earlier + [(verdicts.size - 1, problem)] } else { earlier }
+  last = fates.last() else return []
+  earlier = problems_in(fates[..fates.size - 1])
+  if last is :unreadable(problem) { earlier + [(fates.size - 1, problem)] } else { earlier }
 }
 
 // More bytes leave the records so far as they were, and carry on from what was left over.
@@ -120,8 +120,8 @@ pub proof fn records_carry_on<R: Shape, G: Key + Owned + Copy>(
 }
 
 pub proof fn latencies_of_joined<G: Key + Owned + Copy>(
-  first: [Verdict<G>],
-  second: [Verdict<G>],
+  first: [Fate<G>],
+  second: [Fate<G>],
   group: G,
 ) {
   decreases second.size
@@ -135,7 +135,7 @@ pub proof fn latencies_of_joined<G: Key + Owned + Copy>(
   }
 }
 
-pub proof fn problems_of_joined<G: Key + Owned + Copy>(first: [Verdict<G>], second: [Verdict<G>]) {
+pub proof fn problems_of_joined<G: Key + Owned + Copy>(first: [Fate<G>], second: [Fate<G>]) {
   decreases second.size
 
   claim problems_in(first + second).size == problems_in(first).size + problems_in(second).size
