@@ -61,24 +61,3 @@ pub spec fn exact_verdict(before: Int, after: Int, tolerance: Percent) -> Verdic
     :same
   }
 }
-
-// Returns the least and the greatest change that the buckets allow, as percents of the baseline.
-// They're rounded outward, so the true change is between them.
-pub fn change_text(baseline: Bucket, candidate: Bucket) -> Text {
-  least = change_in_permille(baseline.high, candidate.low, :floor) else return "-"
-  greatest = change_in_permille(baseline.low, candidate.high, :ceiling) else return "-"
-  if least == greatest {
-    signed_percent(least)
-  } else {
-    "{signed_percent(least)} to {signed_percent(greatest)}"
-  }
-}
-
-// Returns none if the baseline is 0.
-fn change_in_permille(baseline: u64, candidate: u64, rounding: Round) -> i128? {
-  ((i128(candidate) - baseline) * 1000).div_round(baseline, rounding)
-}
-
-fn signed_percent(permille: i128) -> Text {
-  "{if permille < 0 { "-" } else { "+" }}{(permille / 10).abs()}.{(permille % 10).abs()}%"
-}

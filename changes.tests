@@ -1,10 +1,9 @@
-fn exactly(latency: u64) -> Bucket { between(latency, latency) }
-
-fn between(low: u64, high: u64) -> Bucket { Bucket { low, high, count: 1 } }
+import ./helpers { bucket_between, exact_bucket }
 
 test "a change of just the tolerance is the same, and one tick more isn't" {
-  expect [94, 95, 105, 106].map(latency => judge_buckets(exactly(100), exactly(u64(latency)), 5))
-    == [:faster, :same, :same, :slower]
+  expect [94, 95, 105, 106].map(
+    latency => judge_buckets(exact_bucket(100), exact_bucket(u64(latency)), 5)
+  ) == [:faster, :same, :same, :slower]
 }
 
 test "the tolerance's last decimal counts, even for the largest latencies" {
@@ -19,7 +18,7 @@ test "buckets get a verdict only if every pair of their latencies gives it" {
   percent = each(0, 10, 50, 100)
   var buckets = List<Bucket>()
   for low in 0..14 {
-    for high in low..low + 4 { buckets.push(between(u64(low), u64(high))) }
+    for high in low..low + 4 { buckets.push(bucket_between(u64(low), u64(high))) }
   }
 
   for baseline in buckets {
@@ -43,11 +42,4 @@ test "buckets get a verdict only if every pair of their latencies gives it" {
       expect judge_buckets(baseline, candidate, Percent(percent)) == expected
     }
   }
-}
-
-test "a change is rounded outward, and keeps its sign when it's under 1%" {
-  expect change_text(exactly(30), exactly(29)) == "-3.4% to -3.3%"
-  expect change_text(exactly(1000), exactly(999)) == "-0.1%"
-  expect change_text(exactly(10_000), exactly(9999)) == "-0.1% to +0.0%"
-  expect change_text(exactly(10_000), exactly(10_001)) == "+0.0% to +0.1%"
 }

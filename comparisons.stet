@@ -2,11 +2,11 @@
 
 part comparison_laws, overall_laws
 
-import unicode
-import ./changes { Verdict, change_text, could_be_slower, exact_verdict, judge_buckets }
+import ./changes { Verdict, could_be_slower, exact_verdict, judge_buckets }
 import ./fates { Fate, latencies_in }
 import ./histogram { Bucket, Histogram, Percent }
-import ./reports { Report, edges_text, percentile_name }
+import ./printing { comparison_summary }
+import ./reports { Report, group_percentiles }
 
 pub const default_tolerance: Percent = 5
 
@@ -103,8 +103,8 @@ fn compare_percentiles(
   percents: [Percent],
   tolerance: Percent,
 ) -> List<PercentileComparison> {
-  baselines = before.percentiles(percents) else panic("a group is never empty")
-  candidates = after.percentiles(percents) else panic("a group is never empty")
+  baselines = group_percentiles(before, percents)
+  candidates = group_percentiles(after, percents)
   List.filled_by(percents.size, at => PercentileComparison {
     percent: percents[at],
     baseline: baselines[at],
@@ -145,37 +145,4 @@ fn has_percentile<G: Key + Owned + Copy>(
 
 // Returns a table with each group's counts and then its percentiles, each side's unreadable
 // records, and the overall verdict.
-pub fn Comparison.summary<G: Key + Owned + Copy + Shown>(self) -> Text {
-  var rows: List<List<Text>> = [["group", "measure", "baseline", "candidate", "change", "verdict"]]
-  for name, group in @groups {
-    presence = if group.presence == :both { "-" } else { group.presence.name }
-    rows.push([
-      "{name}",
-      "count",
-      "{group.baseline_count}",
-      "{group.candidate_count}",
-      "-",
-      presence,
-    ])
-    for found in group.percentiles {
-      rows.push([
-        "{name}",
-        percentile_name(found.percent),
-        edges_text(found.baseline),
-        edges_text(found.candidate),
-        change_text(found.baseline, found.candidate),
-        found.verdict.name,
-      ])
-    }
-  }
-
-  var text = unicode.format_table(rows, [unicode.Align.left] + List.filled(5, unicode.Align.right))
-  for (side, counts) in [("baseline", @baseline), ("candidate", @candidate)] {
-    text.add(
-      "{side}: {counts.unreadable_count} of {counts.record_count} records couldn't be read\n"
-    )
-  }
-
-  text.add("overall: {@overall_verdict()?.name else "-"}\n")
-  text
-}
+pub fn Comparison.summary<G: Key + Owned + Copy + Shown>(self) -> Text { comparison_summary(self) }

@@ -1,6 +1,6 @@
 // The helpers that more than one file of tests uses.
 
-import ./tracelat { Precision, Report, RunLimit, Shape, analyze, analyze_chunks }
+import ./tracelat { Bucket, Precision, Report, RunLimit, Shape, analyze, analyze_chunks }
 
 pub fn fixed_trace(record_size: u16, records: [List<u8>]) -> List<u8> {
   concat(["CTRC", [1, 0], record_size.le_bytes(), records.join([])])
@@ -100,6 +100,10 @@ pub fn counts_by_kind<G: Key + Owned + Copy>(report: Report<G>) -> List<Int> {
     report.count_unreadable(:no_latency),
   ]
 }
+
+pub fn bucket_between(low: u64, high: u64) -> Bucket { Bucket { low, high, count: 1 } }
+
+pub fn exact_bucket(latency: u64) -> Bucket { bucket_between(latency, latency) }
 
 // For a limit on runs, or anything else that should often be below a drawn list's size.
 pub type SmallCount = Int where 0 <= it <= 6

@@ -2,11 +2,11 @@
 
 part pool_laws, pools, report_laws
 
-import unicode
 import ./buckets { Precision, bounds_of, bucket_count }
 import ./decoder { Entry }
 import ./fates { Fate, fate_of, latencies_in, problems_in }
 import ./histogram { Bucket, Histogram, Percent }
+import ./printing { report_summary, run_text }
 import ./problems { Problem, ProblemKind }
 import ./shapes { Shape }
 
@@ -22,6 +22,10 @@ pub data Unreadable {
   trace: Size = 0,
 }
 
+Unreadable is Shown {
+  fn text(self) -> Text { run_text(self) }
+}
+
 // The most runs that a report may list. It isn't a Size, so that Int.max_value() can mean all.
 pub type RunLimit = Int where it >= 0
 
@@ -30,7 +34,7 @@ pub const default_max_runs: RunLimit = 1000
 pub const default_percents: List<Percent> = [50, 90, 99, 99.9, 100]
 
 // How many records have each kind of problem, by the kind's position.
-type KindCounts = [Size; ProblemKind.all.size]
+pub type KindCounts = [Size; ProblemKind.all.size]
 
 // It doesn't hold its RunLimit, so that reports which list the same runs are equal.
 pub type Report<G: Key + Owned + Copy> {
@@ -174,6 +178,25 @@ pub fn Report.count_in(self, group: G) -> Size { @groups.get(group)?.total else 
 // Returns how many unreadable records have this kind of problem, whether or not they're listed.
 pub fn Report.count_unreadable(self, kind: ProblemKind) -> Size { @kind_counts[Int(kind)] }
 
+// Counts the unreadable records that aren't in its first max_runs runs.
+internal fn Report.count_after_runs(self, max_runs: RunLimit) -> KindCounts {
+  var remaining = @kind_counts
+  for at, run in @unreadable.first_items(max_runs) {
+    invariant every kind: ProblemKind {
+      remaining[Int(kind)] >= @unreadable[at..].sum(later => count_of_kind(later, kind))
+    }
+
+    remaining[Int(run.problem.kind())] -= run.count
+  }
+
+  remaining
+}
+
+// Returns the percentiles of one of a report's groups, which always has some.
+pub fn group_percentiles(latencies: Histogram, percents: [Percent]) -> List<Bucket> {
+  latencies.percentiles(percents) else panic("a group is never empty")
+}
+
 // Returns a table of each group's percentiles, each as its bucket's edges in ticks, and then the
 // records that couldn't be read. Those beyond its first max_runs runs, or that the report doesn't
 // list, are counted by kind in a last line.
@@ -182,60 +205,5 @@ pub fn Report.summary<G: Key + Owned + Copy + Shown>(
   percents: [Percent] = default_percents,
   max_runs: RunLimit = 20,
 ) -> Text {
-  var heading: List<Text> = ["group", "count"]
-  for percent in percents { heading.push(percentile_name(percent)) }
-
-  var rows = [heading].list()
-  for group, latencies in @groups {
-    var row: List<Text> = ["{group}", "{latencies.total}"]
-    found = latencies.percentiles(percents) else panic("a group is never empty")
-    for bucket in found { row.push(edges_text(bucket)) }
-    rows.push(row)
-  }
-
-  var text = unicode.format_table(
-    rows,
-    [unicode.Align.left] + List.filled(percents.size + 1, unicode.Align.right),
-  )
-  text.add("{@unreadable_count} of {@record_count} records couldn't be read\n")
-  var unshown = @kind_counts
-  for at, run in @unreadable.first_items(max_runs) {
-    invariant every kind: ProblemKind {
-      unshown[Int(kind)] >= @unreadable[at..].sum(later => count_of_kind(later, kind))
-    }
-
-    text.add(if @trace_count > 1 { "  trace {run.trace}, {run}\n" } else { "  {run}\n" })
-    unshown[Int(run.problem.kind())] -= run.count
-  }
-
-  if unshown.sum() > 0 {
-    text.add("  and {unshown.sum()} more ({kinds_text(unshown)})\n")
-  }
-
-  text
-}
-
-fn kinds_text(counts: KindCounts) -> Text {
-  ProblemKind.all
-    .filter(kind => counts[Int(kind)] > 0)
-    .map(kind => "{counts[Int(kind)]} {kind.words}")
-    .join(", ")
-}
-
-pub fn percentile_name(percent: Percent) -> Text { "p{percent.text().without_trailing_zeros()}" }
-
-pub fn edges_text(bucket: Bucket) -> Text {
-  if bucket.low == bucket.high { "{bucket.low}" } else { "{bucket.low}-{bucket.high}" }
-}
-
-Unreadable is Shown {
-  fn text(self) -> Text {
-    which = if @count == 1 {
-      "record {@index}"
-    } else {
-      "records {@index} to {@index + @count - 1}"
-    }
-
-    "{which}, at byte {@offset}: {@problem}"
-  }
+  report_summary(self, percents, max_runs)
 }
