@@ -5,7 +5,8 @@
 
 import ./decoder { Decoder }
 import ./fates { Fate, cut_record, fates_of, has_header, leftover, records_carry_on, whole_records }
-import ./framing { BadHeader, read_header }
+import ./framing { read_header }
+import ./problems { BadHeader }
 import ./reports { Report, RunLimit, count_entry, fate_of_entry }
 import ./shapes { Shape }
 

@@ -1,7 +1,7 @@
 // Decodes a trace that arrives in chunks of any size.
 
-import ./framing { BadHeader, Framing, header_size, read_header }
-import ./problems { Problem }
+import ./framing { Framing, header_size, read_header }
+import ./problems { BadHeader, Problem }
 import ./shapes { Shape, decode_record }
 
 // One record of a trace. index counts records from 0, whether or not they could be read, and offset

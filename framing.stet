@@ -1,5 +1,7 @@
 // Reads a trace's header, and finds where each record after it ends. README.md has the layout.
 
+import ./problems { BadHeader }
+
 pub const header_size = 8
 
 const magic = "CTRC"
@@ -8,20 +10,6 @@ type RecordSize = u16 where it > 0
 
 // In version 1, the header gives one size for all records. In later ones, each has a length prefix.
 pub type Framing = fixed(RecordSize) | prefixed
-
-// Without a header, there's no telling where any record starts.
-pub type BadHeader = cut_off | not_a_trace | version_zero | record_size_zero
-
-BadHeader is Shown {
-  fn text(self) -> LogLine {
-    match self {
-      :cut_off => "the trace ends inside its header"
-      :not_a_trace => "this isn't a command trace, since it doesn't start with CTRC"
-      :version_zero => "the trace's version is 0, but versions start at 1"
-      :record_size_zero => "the trace's header says that its records have no bytes"
-    }
-  }
-}
 
 pub fn read_header(trace: [u8]) -> Framing fails BadHeader {
   // However new a trace's version is, it's accepted.

@@ -17,15 +17,6 @@ test "a bad header is refused" {
   expect read_header(concat(["CTRC", [1, 0, 0, 0]])) fails :record_size_zero
 }
 
-test "a refusal says what's wrong with the header" {
-  expect BadHeader.all.map(problem => "{problem}") == [
-    "the trace ends inside its header",
-    "this isn't a command trace, since it doesn't start with CTRC",
-    "the trace's version is 0, but versions start at 1",
-    "the trace's header says that its records have no bytes",
-  ]
-}
-
 test "a fixed-size record is found once all of it is there" {
   expect Framing.fixed(3).first_record([1, 2]) is none
   expect Framing.fixed(3).first_record([1, 2, 3]) == Extent { start: 0, end: 3 }

@@ -2,20 +2,6 @@
 
 part of reports
 
-pub type BadPool =
-  | no_reports
-  // Its records or its traces are more than a Size can count.
-  | too_large
-
-BadPool is Shown {
-  fn text(self) -> Text {
-    match self {
-      :no_reports => "there are no reports to pool"
-      :too_large => "a pool can't cover more than 2^56 records or traces"
-    }
-  }
-}
-
 pub fn pool_reports<G: Key + Owned + Copy>(reports: [Report<G>], max_runs: RunLimit) -> Report<G>
     fails BadPool {
   claim succeeds == can_pool(reports)

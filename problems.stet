@@ -1,3 +1,5 @@
+// What can be wrong with a record, a header or a pool, and the words for each.
+
 // Why a record couldn't be read. The records after it still can be.
 pub type Problem =
   // The record ends before the shape does.
@@ -34,6 +36,34 @@ Problem is Shown {
       :invalid_value => "a value that the shape doesn't allow"
       :cut_off => "cut off by the end of the trace"
       :no_latency => "no latency"
+    }
+  }
+}
+
+// Without a header, there's no telling where any record starts.
+pub type BadHeader = cut_off | not_a_trace | version_zero | record_size_zero
+
+BadHeader is Shown {
+  fn text(self) -> LogLine {
+    match self {
+      :cut_off => "the trace ends inside its header"
+      :not_a_trace => "this isn't a command trace, since it doesn't start with CTRC"
+      :version_zero => "the trace's version is 0, but versions start at 1"
+      :record_size_zero => "the trace's header says that its records have no bytes"
+    }
+  }
+}
+
+pub type BadPool =
+  | no_reports
+  // Its records or its traces are more than a Size can count.
+  | too_large
+
+BadPool is Shown {
+  fn text(self) -> Text {
+    match self {
+      :no_reports => "there are no reports to pool"
+      :too_large => "a pool can't cover more than 2^56 records or traces"
     }
   }
 }

@@ -7,7 +7,7 @@ import ./decoder { Entry }
 import ./fates { Fate, fate_of, latencies_in, problems_in }
 import ./histogram { Bucket, Histogram, Percent }
 import ./printing { report_summary, run_text }
-import ./problems { Problem, ProblemKind }
+import ./problems { BadPool, Problem, ProblemKind }
 import ./shapes { Shape }
 
 // A run of count records in a row that have the same problem. index and offset are the first one's.

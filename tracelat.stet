@@ -20,7 +20,8 @@ import ./sources { Source }
 
 pub trait Shape = shapes.Shape
 
-pub type BadHeader = framing.BadHeader
+pub type BadHeader = problems.BadHeader
+pub type BadPool = problems.BadPool
 pub type Problem = problems.Problem
 pub type ProblemKind = problems.ProblemKind
 pub type Decoder<R: Shape> = decoder.Decoder<R>
@@ -30,7 +31,6 @@ pub type Outcome<R: Shape> = decoder.Outcome<R>
 pub type Report<G: Key + Owned + Copy> = reports.Report<G>
 pub type Unreadable = reports.Unreadable
 pub type RunLimit = reports.RunLimit
-pub type BadPool = reports.BadPool
 pub type Histogram = histogram.Histogram
 pub type Bucket = histogram.Bucket
 pub type Percent = histogram.Percent
