@@ -45,6 +45,19 @@ spec fn is_right_for_group<G: Key + Owned + Copy>(
     }
 }
 
+// The verdict on the two latencies that sorting finds. It's none if either side lacks the group.
+spec fn sorted_verdict<G: Key + Owned + Copy>(
+  baseline_records: [Fate<G>],
+  candidate_records: [Fate<G>],
+  group: G,
+  percent: Percent,
+  tolerance: Percent,
+) -> Verdict? {
+  before = try sorted_percentile(latencies_in(baseline_records, group), percent)
+  after = try sorted_percentile(latencies_in(candidate_records, group), percent)
+  exact_verdict(before, after, tolerance)
+}
+
 // Any verdict but unsure is the one that sorting the latencies themselves would reach, whether each
 // report is of one trace or is a pool.
 pub proof fn a_verdict_is_found_by_sorting<G: Key + Owned + Copy>(
@@ -71,16 +84,9 @@ pub proof fn a_verdict_is_found_by_sorting<G: Key + Owned + Copy>(
   claim comparison.groups.get(group) is some(found)
     and found.percentiles.get(at) is some(row)
     and (row.verdict == :unsure
-      or row.verdict == exact_verdict(
-        before.sorted()[nearest_rank(before.size, percents[at]) - 1],
-        after.sorted()[nearest_rank(after.size, percents[at]) - 1],
-        tolerance,
-      ))
+      or row.verdict
+        == sorted_verdict(baseline_records, candidate_records, group, percents[at], tolerance))
 
   reports.a_groups_percentile_is_found_by_sorting(baseline, baseline_records, group, percents[at])
   reports.a_groups_percentile_is_found_by_sorting(candidate, candidate_records, group, percents[at])
-}
-
-spec fn nearest_rank(count: Int, percent: Percent) -> Int {
-  max((count * percent.units + 99_999_999) / 100_000_000, 1)
 }

@@ -4,7 +4,7 @@ part comparison_laws, overall_laws
 
 import ./changes { Verdict, could_be_slower, exact_verdict, judge_buckets }
 import ./fates { Fate, latencies_in }
-import ./histogram { Bucket, Histogram, Percent }
+import ./histogram { Bucket, Histogram, Percent, sorted_percentile }
 import ./printing { comparison_summary }
 import ./reports { Report, group_percentiles }
 

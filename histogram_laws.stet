@@ -19,19 +19,36 @@ pub proof fn buckets_count_their_latencies(histogram: Histogram, latencies: [u64
   }
 }
 
-// A percentile's bucket holds the latency that sorting finds, which is the first one whose rank
-// reaches that percent of them all.
+// The latency that sorting finds at a percentile. It's none if there are no latencies, or more than
+// a list that can be sorted holds.
+pub spec fn sorted_percentile(latencies: [u64], percent: Percent) -> u64? {
+  if not 1 <= latencies.size <= 1 << 48 { return none }
+  latencies.sorted()[nearest_rank(latencies.size, percent) - 1]
+}
+
+// `rank_of` is checked against this, so the two stay apart.
+spec fn nearest_rank(count: Int, percent: Percent) -> Int {
+  // It's the first rank, counting from 1, that reaches this percent of them all.
+  claim if count >= 1 {
+    1 <= result <= count
+      and result * 100_000_000 >= count * percent.units
+      and (result == 1 or (result - 1) * 100_000_000 < count * percent.units)
+  }
+
+  max((count * percent.units + 99_999_999) / 100_000_000, 1)
+}
+
+// A percentile's bucket holds the latency that sorting finds.
 pub proof fn percentile_is_found_by_sorting(
   histogram: Histogram,
   latencies: [u64],
   sorted: [u64],
   percent: Percent,
-  rank: Int,
 ) {
+  spec rank = nearest_rank(sorted.size, percent)
+
   require histogram.holds(latencies), is_permutation(sorted, latencies), is_ascending(sorted)
-  require 1 <= rank <= sorted.size
-  require rank * 100_000_000 >= sorted.size * percent.units
-  require rank == 1 or (rank - 1) * 100_000_000 < sorted.size * percent.units
+  require sorted.size >= 1
 
   claim histogram.percentile(percent) is some(bucket)
     and bucket.low <= sorted[rank - 1] <= bucket.high

@@ -174,24 +174,6 @@ spec fn sorting_finds<G: Key + Owned + Copy>(
   }
 }
 
-// It's none if either side lacks the group.
-spec fn sorted_verdict<G: Key + Owned + Copy>(
-  baseline_records: [Fate<G>],
-  candidate_records: [Fate<G>],
-  group: G,
-  percent: Percent,
-  tolerance: Percent,
-) -> Verdict? {
-  before = try sorted_percentile(latencies_in(baseline_records, group), percent)
-  after = try sorted_percentile(latencies_in(candidate_records, group), percent)
-  exact_verdict(before, after, tolerance)
-}
-
-spec fn sorted_percentile(latencies: [u64], percent: Percent) -> u64? {
-  if not 1 <= latencies.size <= 1 << 48 { return none }
-  latencies.sorted()[nearest_rank(latencies.size, percent) - 1]
-}
-
 // Any overall verdict but unsure is the one that sorting the latencies themselves would reach. So
 // it's never same or faster when some percentile is really slower.
 pub proof fn overall_is_found_by_sorting<G: Key + Owned + Copy>(
@@ -277,6 +259,14 @@ proof fn no_change_is_hidden<G: Key + Owned + Copy>(
       group,
       percents[at],
     )
+
+    // An importer has no saved proofs, and without this step has a long search for the next.
+    prove comparison.groups.get(group) is some(found)
+      and found.percentiles.get(at) is some(row)
+      and sorted_percentile(latencies_in(baseline_records, group), percents[at]) is some(before)
+      and sorted_percentile(latencies_in(candidate_records, group), percents[at]) is some(after)
+      and row.baseline.low <= before <= row.baseline.high
+      and row.candidate.low <= after <= row.candidate.high
     prove comparison.groups.get(group) is some(found)
       and found.percentiles.get(at) is some(row)
       and (row.verdict == :unsure or row.verdict == sorted)

@@ -114,17 +114,17 @@ pub proof fn a_groups_percentile_is_found_by_sorting<G: Key + Owned + Copy>(
   percent: Percent,
 ) {
   spec latencies = latencies_in(fates, group)
-  spec rank = max((latencies.size * percent.units + 99_999_999) / 100_000_000, 1)
 
   // No list that can be sorted is longer.
   require report.tallies(fates), 1 <= latencies.size <= 1 << 48
 
   claim report.groups.get(group) is some(found)
     and found.percentile(percent) is some(bucket)
-    and bucket.low <= latencies.sorted()[rank - 1] <= bucket.high
+    and sorted_percentile(latencies, percent) is some(latency)
+    and bucket.low <= latency <= bucket.high
 
   if report.groups.get(group) is some(found) {
-    histogram.percentile_is_found_by_sorting(found, latencies, latencies.sorted(), percent, rank)
+    histogram.percentile_is_found_by_sorting(found, latencies, latencies.sorted(), percent)
   }
 }
 

@@ -5,7 +5,7 @@ part pool_laws, pools, report_laws
 import ./buckets { Precision, bounds_of, bucket_count }
 import ./decoder { Entry }
 import ./fates { Fate, fate_of, latencies_in, problems_in }
-import ./histogram { Bucket, Histogram, Percent }
+import ./histogram { Bucket, Histogram, Percent, sorted_percentile }
 import ./printing { report_summary, run_text }
 import ./problems { BadPool, Problem, ProblemKind }
 import ./shapes { Shape }
