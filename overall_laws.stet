@@ -6,7 +6,7 @@ spec fn Comparison.has_verdict(self, verdict: Verdict) -> Bool {
   @has_row(row => row.verdict == verdict)
 }
 
-// Slower outranks faster, and faster outranks same. Only an unsure percentile makes it unsure.
+// Slower outranks faster, and faster outranks same. The next law says when it's unsure.
 pub proof fn overall_follows_the_percentiles<G: Key + Owned + Copy>(
   comparison: Comparison<G>,
   baseline: Report<G>,
@@ -23,8 +23,6 @@ pub proof fn overall_follows_the_percentiles<G: Key + Owned + Copy>(
   claim if overall == :same {
     not comparison.has_verdict(:faster) and not comparison.has_verdict(:unsure)
   }
-
-  claim if overall == :unsure { comparison.has_verdict(:unsure) }
 }
 
 // It's unsure just when latencies from the compared buckets could give two overall verdicts,

@@ -6,6 +6,7 @@ part of reports
 internal spec fn Report.describes(self, fates: [Fate<G>], max_runs: RunLimit) -> Bool {
   opaque
 
+  // A proof gets these without looking inside, including an importer's about `analyze`.
   claim if result { @record_count == fates.size and @unreadable.size <= max_runs }
 
   @trace_count == 1 and @tallies(fates) and @lists_problems(problems_in(fates), max_runs)

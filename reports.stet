@@ -100,17 +100,6 @@ pub fn count_entry<R: Shape, G: Key + Owned + Copy>(
   max_runs: RunLimit,
 ) {
   claim report.record_count == old report.record_count + 1
-
-  // A record adds one to its own group, and to no other.
-  claim every group: G {
-    report.count_in(group)
-      == (old report).count_in(group) + Int(
-        entry.outcome is :decoded(record)
-          and latency_of(record) is not none
-          and group_of(record) == group
-      )
-  }
-
   claim report.precision == old report.precision
   claim if entry.index == old report.record_count {
     report.extends(old report, [fate_of_entry(entry, group_of, latency_of)], max_runs)
@@ -127,10 +116,6 @@ pub fn count_entry<R: Shape, G: Key + Owned + Copy>(
 
 fn Report.add_latency(edit self, take group: G, latency: u64) {
   claim @record_count == old @record_count + 1 and @precision == old @precision
-  claim every other: G {
-    @count_in(other) == (old self).count_in(other) + Int(group == other)
-  }
-
   claim every max_runs: RunLimit { @extends(old self, [:counted(group, latency)], max_runs) }
 
   @groups.get_or_insert(group, Histogram(@precision)).add(latency)

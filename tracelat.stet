@@ -67,12 +67,11 @@ pub fn analyze<R: Shape, G: Key + Owned + Copy>(
     result.describes(expected, max_runs) and result.precision == precision
   }
 
+  // This follows from `describes`, but without it an importer's proof about a group's count can
+  // take a long search.
   claim if succeeds {
     every group: G { result.count_in(group) == latencies_in(expected, group).size }
   }
-
-  // However many records are unreadable, it keeps no more runs than were asked for.
-  claim if succeeds { result.unreadable.size <= max_runs }
 
   var reader = Decoder<R>(), report = new_report<G>(precision), pushed = 0
   while pushed < trace.size {
@@ -104,6 +103,7 @@ pub fn analyze_chunks<R: Shape, G: Key + Owned + Copy, E>(
   precision: Precision = default_precision,
   max_runs: RunLimit = default_max_runs,
 ) -> Report<G> fails BadHeader | E {
+  // No claim here can name the trace, so these are all that an importer's proof gets.
   claim if succeeds {
     result.precision == precision and result.unreadable.size <= max_runs
   }
