@@ -1,7 +1,4 @@
 // Moves a trace's records through a decoder and into a report.
-//
-// These claims start with an `if`, and not a `proved require`, which each importer would have to
-// prove again for their own functions.
 
 import ./decoder { Decoder }
 import ./fates { Fate, cut_record, fates_of, has_header, leftover, records_carry_on, whole_records }

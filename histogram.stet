@@ -173,7 +173,6 @@ pub fn Histogram.percentiles(self, percents: [Percent]) -> List<Bucket>? {
 fn Histogram.search(self, running: [Size], percent: Percent) -> Size {
   spec used = @buckets()
 
-  // As a `proved require`, this condition's call of `buckets` would stop importers' releases.
   claim if @total > 0 and are_running_counts(running, used) {
     result < used.size and @percentile(percent) == used[result]
   }

@@ -1,4 +1,9 @@
-// Decodes a binary trace of storage commands, and bins their latencies by group.
+// Decodes a binary trace of storage commands, and bins their latencies by group. It also pools the
+// reports of several traces, and compares two reports to say whether one is slower.
+//
+// No function in this package has a `proved require`, even a private one. Each importer would have
+// to prove it again for their own types and functions, and that can stop their release. So a claim
+// that needs a condition starts with an `if`.
 
 pub module
 
