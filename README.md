@@ -232,4 +232,4 @@ Only tested:
 - That `stet release` accepts a program whichever of the package's calls it makes, with no proofs or settings of its own and no `Assumed` line about the package. test/release_calls.sh releases one for each call, and slow/release_types.sh does so for other shapes and groups.
 - That a `Decoder`'s time and memory stay linear, and that a pool's cost doesn't grow with its records. An analysis's memory in bytes is only measured by hand.
 
-test/importer.sh adds the package to a fresh program, proves its claims there, and checks that the examples above print what's shown. test/release.sh checks that they do once they're released too. The example of comparing is only tested: test/nightly.sh checks its exit code and its `failed:` lines on good and bad runs.
+test/importer.sh adds the package to a fresh program and proves its claims there. test/readme.sh checks that the examples above print what's shown, in a development build and once they're released. The example of comparing is only tested: test/nightly.sh checks its exit code and its `failed:` lines on good and bad runs.

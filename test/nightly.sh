@@ -2,22 +2,14 @@
 # Runs README.md's example of comparing, which users copy as their nightly job, on good and bad runs.
 set -e
 
-package=$PWD
-work=$(mktemp -d)
-trap 'rm -rf "$work"' EXIT
+. test/fresh_program.sh
 
-. test/readme_block.sh
+build_simulator simulate
 
-stet build demo/simulate.stet --dev -o "$work/simulate"
+fresh_example 2
+build_as nightly
 
-stet new "$work/program" tool empty > /dev/null
-cd "$work/program"
-stet add "$package" perf/tracelat
-{ readme_block stet 1 | sed '/^fn main/,$d'; readme_block stet 2; } > src/main.stet
-stet needs src/main.stet --fix
-stet build --dev -o "$work/nightly"
-
-cat > src/main.stet <<'END'
+fresh_program <<'END'
 // Copies a version 1 trace, and multiplies each read latency of 20,000 or more by 100.
 import io
 
@@ -36,9 +28,8 @@ fn main() {
   io.write_stdout(out)
 }
 END
-stet build --dev -o "$work/lengthen_stalls"
+build_as lengthen_stalls
 
-cd "$work"
 mkdir old new
 
 flush=0 write=1 read=2
@@ -148,6 +139,12 @@ rm old/* new/*
 expect same 0
 { header; timed 995 $read 100; timed 5 $read 201; } > new/1
 expect same 1 "$doubled"
+
+# The simulator's traces pass against themselves, but not against traces that are just headers.
+for seed in 1 2 3; do ./simulate --seed $seed | tee old/$seed > new/$seed; done
+expect same 0
+for seed in 1 2 3; do head -c 8 old/1 > new/$seed; done
+expect - 1 "$gone"
 
 # The simulator's stalls become 100 times longer.
 for seed in 1 2 3; do

@@ -5,9 +5,8 @@ set -e
 
 . test/fresh_program.sh
 
-mkdir tmp
-(cd "$package" && stet build demo/simulate.stet --dev -o "$work/tmp/simulate")
-tmp/simulate > trace
+build_simulator simulate
+./simulate > trace
 
 # Releases a program with README.md's declarations and the main on standard input, and runs it on
 # the simulator's trace.
@@ -27,12 +26,6 @@ ends_with() {
 }
 
 read_percentiles="800-803 960-963 996-999 76288-76799 90624-91135"
-
-# README.md's first example.
-readme_block stet 1 | fresh_program
-release
-program/out/main < trace > printed
-readme_block text 1 | diff - printed
 
 # Only a summary, of a whole trace, of chunks and of a pool.
 run_main <<'MAIN'
@@ -81,16 +74,6 @@ fn main() {
 MAIN
 has_line "read 69948 $read_percentiles"
 ends_with "overall: unsure"
-
-# README.md's example of comparing.
-{ readme_declarations; readme_block stet 2; } | fresh_program
-(cd program && stet needs src/main.stet --fix)
-release
-readme_block sh 1 | sh -e
-status=0
-program/out/main > printed || status=$?
-readme_block text 2 | diff - printed
-test $status = 1
 
 # A record that's a bare number, and a group that's a text.
 fresh_program <<'MAIN'
