@@ -1,7 +1,16 @@
 # tracelat
 A Stet package that decodes a binary trace of storage commands against a record shape that you declare. It skips the trailing fields that newer versions append, bins each group's latencies into a log-linear histogram with exact edges, and reports percentiles and the records that it couldn't read.
 
-Add it to a program with `stet add DIR perf/tracelat`, where DIR is this folder. This program reads a trace from standard input.
+## Summarize a trace
+Set `TRACELAT` to the full path of this folder, and run these commands in an empty one. They create a program, add the package to it, and build a stand-in simulator, so that you need no trace of your own.
+
+```sh
+stet new . tool empty
+stet add "$TRACELAT" perf/tracelat
+stet build "$TRACELAT/demo/simulate.stet" -o tmp/simulate
+```
+
+Replace src/main.stet with this program, which reads a trace from standard input.
 
 ```stet
 import io
@@ -30,6 +39,14 @@ fn main() {
   }
 }
 ```
+
+Build it, make a trace and run it.
+
+```sh
+stet build -o tmp/main
+tmp/simulate > commands.trace
+tmp/main < commands.trace
+```
 ```text
 group  count          p50        p99.9
 read   69948      800-803  76288-76799
@@ -43,15 +60,8 @@ flush   1987  18816-18943  96256-96767
 
 **A trace can be damaged and still give a report that looks right.** The format has no checksum, marker or record count, and any bytes may be a real record. Zeros after a version 1 trace are counted as commands. A bad length prefix, or two traces joined into one file, can swallow records that are never reported. So analyze each trace by itself, and pool the reports.
 
-To try it with no trace of your own, build the demo and its stand-in simulator:
-
-    stet build demo/main.stet -o tmp/demo
-    stet build demo/simulate.stet -o tmp/simulate
-    tmp/simulate > tmp/commands.trace
-    tmp/demo < tmp/commands.trace
-
 ## Is the new firmware slower?
-Pool each firmware's reports, since joining traces loses records and averaging their percentiles misleads. Then compare the two pools. With the declarations above, this `main` does that for the traces in the folders old and new, as a nightly job might. `stet needs src/main.stet --fix` lets it read those folders.
+Pool each firmware's reports, since joining traces loses records and averaging their percentiles misleads. Then compare the two pools. This `main` does that for the traces in the folders old and new, as a nightly job might. Put it in place of the first one in src/main.stet, and keep the lines above that.
 
 ```stet
 fn pool_folder(folder: Path) -> tracelat.Report<Kind> {
@@ -88,12 +98,15 @@ fn main() -> u8 {
 ```
 It exits with 1 if the overall verdict is slower, or if there's none because nothing was compared. It also does if a group is gone, if more than 1 in 1,000 of either side's records couldn't be read, or if any group's p99.9 has more than doubled, and it writes a line to standard error for each of those. **These thresholds are yours to change.**
 
-These commands make traces for it, in which the new firmware's reads take 45 ticks longer.
+These commands let it read the two folders, build it, and run it on traces in which the new firmware's reads take 45 ticks longer.
 
 ```sh
+stet needs src/main.stet --fix
+stet build -o tmp/main
 mkdir old new
 for seed in 1 2 3; do tmp/simulate --seed $seed > old/$seed.trace; done
 for seed in 4 5 6; do tmp/simulate --seed $seed --read-delay 45 > new/$seed.trace; done
+tmp/main
 ```
 ```text
 group  measure     baseline    candidate          change  verdict
@@ -232,4 +245,4 @@ Only tested:
 - That `stet release` accepts a program whichever of the package's calls it makes, with no proofs or settings of its own and no `Assumed` line about the package. test/release_calls.sh releases one for each call, and slow/release_types.sh does so for other shapes and groups.
 - That a `Decoder`'s time and memory stay linear, and that a pool's cost doesn't grow with its records. An analysis's memory in bytes is only measured by hand.
 
-test/importer.sh adds the package to a fresh program and proves its claims there. test/readme.sh checks that the examples above print what's shown, in a development build and once they're released. The example of comparing is only tested: test/nightly.sh checks its exit code and its `failed:` lines on good and bad runs.
+test/importer.sh adds the package to a fresh program and proves its claims there. test/readme.sh runs the commands above and checks what they print, and does so again for a development build and a release. The example of comparing is only tested: test/nightly.sh checks its exit code and its `failed:` lines on good and bad runs.

@@ -1,34 +1,44 @@
 #!/bin/sh
-# Checks that README.md's examples print what it shows, in a development build and in a release.
-# One of those can pass where the other fails.
+# Follows README.md from an empty folder, and checks that each example prints what's shown. Then it
+# does so for a development build and a release, since one can pass where another fails.
 set -e
 
 . test/fresh_program.sh
 
-mkdir tmp
-build_simulator tmp/simulate
-tmp/simulate > trace
-readme_block sh 1 | sh -e
+# Runs the commands on standard input in the reader's folder.
+as_reader() { (cd reader && TRACELAT=$package sh -e); }
 
-# Runs tmp/main, given the example's number and the exit code that README.md gives for it.
+# Example n's commands are README.md's block n + 1, whose last line runs tmp/main.
+commands() { readme_block sh $((example + 1)); }
+
 expect_output() {
   status=0
-  tmp/main < trace > printed 2> errors || status=$?
-  readme_block text "$1" | diff - printed
+  commands | tail -n 1 | as_reader > printed 2> errors || status=$?
+  readme_block text $example | diff - printed
   diff /dev/null errors
-  test $status = "$2"
+  test $status = $exit_code
 }
 
 check_example() {
-  fresh_example "$1"
-  build_as tmp/main
-  expect_output "$@"
+  example=$1 exit_code=$2
 
-  fresh_example "$1"
+  readme_example $example > reader/src/main.stet
+  commands | sed '$d' | as_reader
+  expect_output
+
+  fresh_example $example
+  build_as reader/tmp/main
+  expect_output
+
+  fresh_example $example
   release
-  cp program/out/main tmp/main
-  expect_output "$@"
+  cp program/out/main reader/tmp/main
+  expect_output
 }
 
+mkdir reader
+readme_block sh 1 | as_reader
 check_example 1 0
+
+# This one exits with 1, since the reads are slower.
 check_example 2 1
