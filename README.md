@@ -1,8 +1,10 @@
 # tracelat
-A Stet package that decodes a binary trace of storage commands against a record shape that you declare. It skips the trailing fields that newer versions append, bins each group's latencies into a log-linear histogram with exact edges, and reports percentiles and the records that it couldn't read.
+tracelat is a Stet package for engineers who measure storage firmware. It reads the binary trace of commands that a firmware simulator writes, and reports latency percentiles for each group of commands, such as reads and writes, along with the records that it couldn't read. It can also pool the reports of many runs, and compare two firmwares to say whether the new one is slower.
+
+You declare the fields that you care about, which are the record's *shape*. Any that newer versions of the trace append are skipped. The main rules of decoding, counting, pooling and comparing are proved, and the printed text is only tested. [The last section](#whats-proved-and-whats-tested) says where the proofs stop.
 
 ## Summarize a trace
-Set `TRACELAT` to the full path of this folder, and run these commands in an empty one. They create a program, add the package to it, and build a stand-in simulator, so that you need no trace of your own.
+Set the shell variable `TRACELAT` to the full path of this package's folder, and run these commands in an empty folder. They create a program, add the package to it, and build a stand-in simulator, so that you need no trace of your own.
 
 ```sh
 stet new . tool empty
@@ -58,6 +60,12 @@ flush   1987  18816-18943  96256-96767
 99% of reads took at most 999 ticks
 ```
 
+Each percentile is a *bucket*, which is a narrow range of ticks that holds the true latency. For your own traces, change the shape and the two functions, and beware of three things.
+
+**Leave no field out before the last one that you declare,** or those after it get the wrong bytes. `skip` in the shape's line doesn't pass over bytes: it's for a field that the trace doesn't have. A `Size`, like any type that's declared on `Int`, is read as signed, so use a `u64` for an unsigned field.
+
+**The package doesn't correct for ticks that wrap.** If they fill a u32 that wraps around, have `latency_of` return `u64(command.complete -% command.submit)`. If they're narrower than their type, wrap at their own width, or a command that spans a wrap gets a huge latency. For the 6 bytes above, that's `(command.complete -% command.submit) % (1 << 48)`.
+
 **A trace can be damaged and still give a report that looks right.** The format has no checksum, marker or record count, and any bytes may be a real record. Zeros after a version 1 trace are counted as commands. A bad length prefix, or two traces joined into one file, can swallow records that are never reported. So analyze each trace by itself, and pool the reports.
 
 ## Is the new firmware slower?
@@ -98,7 +106,7 @@ fn main() -> u8 {
 ```
 It exits with 1 if the overall verdict is slower, or if there's none because nothing was compared. It also does if a group is gone, if more than 1 in 1,000 of either side's records couldn't be read, or if any group's p99.9 has more than doubled, and it writes a line to standard error for each of those. **These thresholds are yours to change.**
 
-These commands let it read the two folders, build it, and run it on traces in which the new firmware's reads take 45 ticks longer.
+These commands allow the program to read the two folders, and build it. They then run it on traces in which the new firmware's reads take 45 ticks longer.
 
 ```sh
 stet needs src/main.stet --fix
@@ -134,26 +142,24 @@ overall: slower
 - A new group, however slow, or a group that has lost most of its commands but not all, as when a trace stops early.
 - A damaged trace whose report looks right.
 
-## What it offers
+## Reference
 | Name | What it does |
 |-|-|
 | `analyze(trace, group_of, latency_of, precision, max_runs)` | Returns a trace's `Report`. It fails only with `BadHeader` |
-| `analyze_chunks(next_chunk, group_of, latency_of, precision, max_runs)` | The same, for a trace that needn't fit in memory. The demo uses it, and reads about 35 million records (850 MB) a second |
+| `analyze_chunks(next_chunk, group_of, latency_of, precision, max_runs)` | Does the same for a trace that needn't fit in memory, by calling `next_chunk` until it returns none. demo/main.stet uses it, and reads about 35 million records (850 MB) a second |
 | `pool(reports, max_runs)` | Returns one `Report` for all their traces, which can be pooled again. It fails with `BadPool` if there are no reports, or over 2^56 records or traces |
 | `compare(baseline, candidate, percents, tolerance)` | Returns a `Comparison` of two reports. The percentiles default to a summary's, and the tolerance to 5 percent |
-| `Report` | Has a `Histogram` for each of its `groups`, the first runs of `unreadable` records, the counts of its traces (`trace_count`), of all records and of unreadable ones, and `summary()` |
+| `Report` | Has a `Histogram` for each of its `groups`, the first runs of `unreadable` records, the counts of its traces (`trace_count`), of all records (`record_count`) and of the unreadable ones among them (`unreadable_count`), and `summary()` |
 | `Report.count_unreadable(kind)` | Counts the unreadable records of one `ProblemKind`, listed or not: `:too_short` (whatever the length), `:invalid_value`, `:cut_off` or `:no_latency` |
 | `Comparison` | Has a `GroupComparison` for each of its `groups`, the `record_count` and `unreadable_count` of its `baseline` and its `candidate`, and `summary()` |
 | `Comparison.overall_verdict()` | Returns one `Verdict` for all the percentiles of all the groups, or none if no percentile was compared |
 | `GroupComparison` | Has a `baseline_count`, a `candidate_count`, a `presence` (`:both`, `:gone` or `:new`) and `percentiles`. Each of those has its `percent`, the `baseline` and `candidate` buckets, and a `verdict` |
-| `Histogram` | Has `total`, `buckets()`, `percentile(percent)` and `percentiles(percents)`. A `Bucket` has a `count`, and includes both its `low` and `high` edges |
-| `Decoder<Command>()` | Gives the records themselves. `push` each chunk and then call `end()`. After each of those, call `next()` until it returns none |
+| `Histogram` | Has `total`, `buckets()`, `percentile(percent)` and `percentiles(percents)`. `buckets()` lists those in use, lowest first. A `Bucket` has a `count`, and includes both its `low` and `high` edges |
+| `Decoder<Command>()` | Gives the records themselves, each with its index and byte offset. `push` each chunk and then call `end()`. After each of those, call `next()` until it returns none |
 
 **Shapes.** A field can be a `u8`, `u16`, `u32`, `u64`, `i8`, `i16`, `i32` or `Int`, an array such as `[u8; 3]` for bytes that you don't use, or another shape. An integer's width can be from 1 byte up to its type's, and any other width stops the build. A record that breaks a `where` on the shape or on a field is reported as unreadable.
 
-Leave no field out before the last one that you declare, or those after it get the wrong bytes. `skip` in the shape's line doesn't pass over bytes: it's for a field that the trace doesn't have. A `Size`, like any type that's declared on `Int`, is read as signed, so use a `u64` for an unsigned field.
-
-**Buckets.** With a precision of p, each latency below 2^(p + 1) has its own bucket, and each doubling after that has 2^p. It can be from 0 to 16, and the default of 7 keeps a bucket's width under 1% of its latencies. A percentile is the bucket of the nearest-rank latency, with no interpolation.
+**Buckets.** With a precision of p, each latency below 2^(p + 1) has its own bucket, and each doubling after that has 2^p. The precision can be from 0 to 16, and the default of 7 keeps a bucket's width under 1% of its latencies. A percentile is the bucket of the nearest-rank latency, with no interpolation.
 
 **Many percentiles.** Each call of `percentile` sorts the histogram's buckets, which can take a tenth of a second at precision 16. So for more than a few, as for a plot, call `percentiles(percents)`. It sorts them once, and returns a bucket for each percent in the order given, or none if the histogram is empty. A summary and a comparison do that for you.
 
@@ -171,8 +177,6 @@ Groups come in the baseline's order, and then the candidate's other groups in it
 
 **Memory.** A report grows with its groups, the buckets that they use, and the runs that it lists, which take 56 bytes each.
 
-**Counters that wrap.** If ticks fill a u32 that wraps around, have `latency_of` return `u64(command.complete -% command.submit)`. If they're narrower than their type, wrap at their own width, or a command that spans a wrap gets a huge latency. For the 6 bytes above, that's `(command.complete -% command.submit) % (1 << 48)`.
-
 ## The trace format
 This layout defines the format. All numbers are little-endian. A trace starts with a header of 8 bytes.
 
@@ -184,48 +188,18 @@ This layout defines the format. All numbers are little-endian. A trace starts wi
 
 In version 1, the records follow back to back. From version 2 on, each has a 2-byte prefix with its length, which doesn't count the prefix.
 
+A header is refused if it's incomplete, doesn't start with `CTRC`, has version 0, or has version 1 and a record size of 0. Any other is accepted.
+
 ## What's proved, and what's tested
-Proved of records:
-- A record that holds the whole shape decodes to the same values, whatever is appended to it.
-- Each record is decoded from the bytes inside its declared length and no others, and the next one starts right after them, wherever the chunks are cut.
-- A `Decoder` gives each record's byte offset in the trace. For one that's too short, it gives the record's length and the length that the shape needs.
-- Each integer type, at each width, gives the number that its bytes hold, with its sign.
-- A header is refused if it's incomplete, doesn't start with `CTRC`, has version 0, or has version 1 and a record size of 0. Any other is accepted.
+These rules are proved. The claims in the source are their exact form, and fates.stet and the files whose names end in _laws.stet define the terms.
+- **Decoding.** Headers are refused just as above. Each record is decoded only from the bytes inside its declared length, and the next starts right after them, wherever the chunks are cut. Appending bytes to a record that holds the whole shape doesn't change its values. Each integer type, at each width, gives the number that its bytes hold.
+- **Histograms.** Every latency is in exactly one bucket, with the edges given under **Buckets**, and the counts add up to the total. A percentile's bucket holds the latency that sorting them all would find, whether you ask for one or for many.
+- **Reports.** Each record is counted once, either in its own group's histogram or under its own kind of problem. Only a group with no records is left out. The listed runs are the first unreadable records, in order, and stop early only at `max_runs`. An analysis fails only if the header is bad or `next_chunk` fails.
+- **Pools.** A pool's buckets and counts are those that one trace of all its records would give at its precision, in whatever steps it was pooled. It lists its reports' runs in order, up to its limit, and is refused only for the reasons above.
+- **Comparisons.** A comparison has each report's own groups, counts and buckets. A verdict of slower, faster or same is the one that sorting the latencies would reach, both for a percentile and overall. It's unsure only if latencies from the compared buckets could give two different verdicts.
+- **The overall verdict.** There is one just when the sides share a group and you asked for a percentile. It's slower just when some percentile's verdict is, so a slowdown near the tolerance can be unsure instead. It doesn't depend on the order of the groups or of the percentiles.
 
-Proved of histograms:
-- Every latency is inside exactly one bucket, and the buckets' edges follow the rule under **Buckets** above.
-- `buckets()` lists the buckets in use, lowest first. Each counts the latencies between its edges, and the counts add up to the total.
-- A percentile's bucket holds the nearest-rank latency that sorting them all would find.
-- `percentiles` gives the bucket that `percentile` does for each percent, in the order given.
-- A histogram stores a count only for each bucket that's in use.
-
-Proved of the report from `analyze` or `analyze_chunks`:
-- Each group's histogram holds the latencies that your function gave for that group's records and no others, at the precision that you asked for. Only a group with no records is left out.
-- `record_count` is the number of records in the trace, including one that's cut off. It's also the groups' totals plus the unreadable records.
-- Whatever `max_runs` is, each record that isn't in a group is counted in `unreadable_count`, and under its own kind of problem and no other.
-- The runs in `unreadable` are exactly the first records that weren't counted in a group, in order, each with its problem. No run is empty, and neighbors with the same problem share one.
-- There are never more than `max_runs` runs. An unreadable record goes unlisted only if the list is full, and a run that's listed is whole.
-- Neither fails unless the header is bad or `next_chunk` fails, and `analyze_chunks` returns no report until `next_chunk` has returned none.
-
-Proved of a pool:
-- It has the lowest of its reports' precisions. Its counts of traces, of records and of each kind of problem are the sums of theirs.
-- Its buckets and counts are those that one trace holding all its records would give at its precision, in whatever steps it was pooled. So each percentile's bucket holds the latency that sorting them all would find.
-- It lists its reports' runs in order, up to its limit, and changes nothing in one but the number of its trace.
-- It's refused only if there are no reports, or over 2^56 records or traces.
-
-Proved of a comparison:
-- A verdict of slower, faster or same is the one that sorting the latencies themselves would reach, whether or not the reports are pools. That holds for each percentile, and for the overall verdict on the shared groups and the percentiles that you asked for.
-- A percentile's verdict is unsure only if two pairs of latencies from its buckets give different verdicts.
-- It has just the groups that either report has, each with its two counts, and gone or new if one side lacks it. Each of the others has the percentiles that you asked for, in order, with each report's own bucket.
-- It has each side's counts of records and of unreadable ones.
-- The overall verdict is slower just when some percentile's verdict is slower, so a slowdown near the tolerance can be unsure instead. It's faster only if some percentile is faster, and same only if all are the same.
-- Whatever the two precisions, the overall verdict is unsure only if latencies from the compared buckets could give two different overall verdicts.
-- There's an overall verdict just when the sides share a group and you asked for a percentile.
-- The overall verdict doesn't depend on the order of either report's groups, or of the percentiles.
-
-fates.stet, `Report.describes` in report_laws.stet, pool_laws.stet, comparison_laws.stet and overall_laws.stet say exactly what those claims mean.
-
-Where the proofs stop:
+The proofs have these limits:
 - **Damage.** The records are whatever the trace's bytes and lengths say they are. Nothing proves that they're the commands that the simulator wrote, or that your shape matches its layout.
 - **Your shape.** The rules hold for any shape, but don't say how a record is split into fields. That each field gets its own bytes, and that a record is refused as invalid just when it breaks a `where`, is proved for the three shapes in proved.stet. One has the first example's layout. For other shapes, it's only tested.
 - **Your groups.** The rules are proved for groups that are Ints. Those for a report are also proved for the demo's `Kind`.
@@ -233,16 +207,14 @@ Where the proofs stop:
 - **Chunks.** That `analyze_chunks` works on just the chunks that `next_chunk` returned, and doesn't call it again after none, is only tested. Its other rules are proved here only for the demo's shape and functions. `stet prove deps` in your own program proves them for any shape.
 - **Size.** The rules are about calls that return. A count that overflows, or a trace of over 2^56 bytes, panics. The rules that mention sorting are for groups of up to 2^48 latencies.
 
-The compiler refuses a grouping function that changes a record, changes a variable outside it or writes a file. It also refuses a width that can't work. test/misuse.sh checks both.
+The compiler refuses a width that can't work, and a grouping function that changes a record, changes a variable outside it or writes a file. test/misuse.sh checks that it does.
 
-Only tested:
-- All printed text: summaries, errors and a comparison's table. That includes the table's changes, its `overall:` line, and the counts in a summary's last line.
-- The order of the groups in a report, a pool or a comparison.
-- That a run of unreadable records has its first record's offset.
-- That `max_runs` changes neither the order of the groups nor those offsets.
+These things are only tested:
+- The printed text of summaries, errors and comparisons, including a table's changes, its `overall:` line and the counts in a summary's last line.
+- The order of the groups and the offsets of unreadable runs, including that `max_runs` changes neither.
 - The defaults, such as 1,000 runs and a tolerance of 5 percent.
-- That the time for a summary or a comparison grows with its buckets plus its percentiles, and not with their product.
-- That `stet release` accepts a program whichever of the package's calls it makes, with no proofs or settings of its own and no `Assumed` line about the package. test/release_calls.sh releases one for each call, and slow/release_types.sh does so for other shapes and groups.
-- That a `Decoder`'s time and memory stay linear, and that a pool's cost doesn't grow with its records. An analysis's memory in bytes is only measured by hand.
+- The costs. A summary's or a comparison's time grows with its buckets plus its percentiles, a `Decoder`'s time and memory stay linear, and a pool's cost doesn't grow with its records. An analysis's memory in bytes is only measured by hand.
+- That `stet release` accepts a program whichever of the package's calls it makes, with no proofs or settings of its own and no `Assumed` line about the package.
+- The two examples. test/readme.sh runs the commands above and checks what they print, and test/nightly.sh checks the second one's exit code and `failed:` lines on good and bad runs.
 
-test/importer.sh adds the package to a fresh program and proves its claims there. test/readme.sh runs the commands above and checks what they print, and does so again for a development build and a release. The example of comparing is only tested: test/nightly.sh checks its exit code and its `failed:` lines on good and bad runs.
+To check a change to the package, run `stet prove --thorough` and then `stet test --thorough --scripts`, which also proves the claims in a fresh program. slow/release_types.sh, which you run by hand, tries releases with other shapes and groups.
